@@ -1,0 +1,130 @@
+// The air in a cave, in whole units. Each cell holds an amount, and passes some of it to its four
+// neighbors at every tick. Other modules can only change it through these methods.
+import ./cave { Cave, bird_radius }
+import ./grid { Cell, cell_count, width }
+
+// How much air an open cell holds when all is still.
+pub const calm = 1 << 22
+
+// Roughly the surplus that a click piles up at its center.
+pub const click_pressure = 1 << 19
+
+// A difference in pressure speeds up a flow by this many 32nds of itself at each tick. Above 16,
+// ripples would grow without end.
+const stiffness = 15
+
+// How far a ripple goes in a tick, in cells.
+pub const ripple_speed: F32 = (F32(stiffness) / 32).sqrt()
+
+// `east` and `south` are the flows from each cell to those neighbors, and are negative for air that
+// goes the other way.
+pub type Air {
+  pub readonly cave: Cave,
+  pub readonly amounts: List<Int>,
+  pub readonly east: List<Int>,
+  pub readonly south: List<Int>,
+} where amounts.size == cell_count and east.size == cell_count and south.size == cell_count
+  // The cave always holds exactly the air that it began with.
+  claim @amounts.sum() == still_amounts(@cave).sum()
+  // No cell gives away air that it doesn't have, and rock holds none.
+  claim every cell in 0..cell_count { @amounts[cell] >= 0 }
+  claim every cell in 0..cell_count { @cave.is_open(cell) or @amounts[cell] == 0 }
+  // Nothing flows into rock or out of it.
+  claim stops_at_rock(@cave, @east, 1) and stops_at_rock(@cave, @south, width)
+
+// `stride` is how far a cell's number is from that of the neighbor that its flow goes to.
+pub spec fn stops_at_rock(cave: Cave, flows: [Int], stride: Int) -> Bool {
+  flows.size == cell_count and every cell in 0..cell_count {
+    flows[cell] == 0 or (cave.is_open(cell) and cave.is_open(cell + stride))
+  }
+}
+
+fn still_amounts(cave: Cave) -> List<Int> {
+  cave.terrain.map(terrain => if terrain == :rock { 0 } else { calm })
+}
+
+pub fn Air.new(take cave: Cave) -> Air {
+  amounts = still_amounts(cave)
+  Air { cave, amounts, east: List.filled(cell_count, 0), south: List.filled(cell_count, 0) }
+}
+
+// How much more air a cell holds than when all is still.
+pub fn Air.pressure(self, cell: Int) -> Int {
+  if @cave.is_open(cell) { @amounts[cell] - calm } else { 0 }
+}
+
+// ## Rippling
+
+pub fn Air.tick(edit self) {
+  claim identical(@cave, old @cave)
+
+  push_flows(@cave, @amounts, edit @east, 1)
+  push_flows(@cave, @amounts, edit @south, width)
+  pass_air(edit @amounts, @east, 1)
+  pass_air(edit @amounts, @south, width)
+}
+
+// Each flow speeds up toward the cell that has less air, and loses a little to drag. It never takes
+// more than a quarter of a cell's air, since the cell has four neighbors to give to.
+pub fn next_flow(flow: Int, from: Int, to: Int, carry: u8) -> Int {
+  pushed = (flow + (from - to) * stiffness / 32) * carry / 256
+  min(max(pushed, -(to / 4)), from / 4)
+}
+
+fn push_flows(cave: Cave, amounts: [Int], edit flows: [Int], stride: Int) {
+  for cell in 0..cell_count - width {
+    (here, there) = (cave.terrain[cell], cave.terrain[cell + stride])
+    if here == :rock or there == :rock { continue }
+    carry = min(here.carry, there.carry)
+    flows[cell] = next_flow(flows[cell], amounts[cell], amounts[cell + stride], carry)
+  }
+}
+
+// What one cell gives, its neighbor gets.
+fn pass_air(edit amounts: [Int], flows: [Int], stride: Int) {
+  proved require amounts.size == cell_count and flows.size == cell_count and 0 < stride <= width
+  proved require every cell in cell_count - width..cell_count { flows[cell] == 0 }
+  claim amounts.sum() == old amounts.sum()
+  claim every cell in 0..cell_count {
+    amounts[cell] == (old amounts)[cell] + net_gain(flows, stride, cell)
+  }
+
+  for giver in 0..cell_count - width {
+    invariant every cell in 0..cell_count {
+      amounts[cell] == (old amounts)[cell] + net_gain(flows[..giver], stride, cell)
+    }
+
+    flow = flows[giver]
+    if flow == 0 { continue }
+    amounts[giver] -= flow
+    amounts[giver + stride] += flow
+  }
+}
+
+// What flows into a cell from one side, less what flows out on the other.
+pub spec fn net_gain(flows: [Int], stride: Int, cell: Int) -> Int {
+  (flows.get(cell - stride) else 0) - (flows.get(cell) else 0)
+}
+
+// ## Clicking
+
+// A click makes no air. It sets the air around the bird flowing inward, and the surplus that piles
+// up there spreads as a ripple.
+pub fn Air.click(edit self, perch: Cell) {
+  claim identical(@cave, old @cave) and @amounts == old @amounts
+
+  for y in -bird_radius..bird_radius {
+    for x in -bird_radius..bird_radius {
+      cell = perch + y * width + x
+      if not @cave.is_open(cell) { continue }
+      if @cave.is_open(cell + 1) { @east[cell] += pull(x + 1, y) - pull(x, y) }
+      if @cave.is_open(cell + width) { @south[cell] += pull(x, y + 1) - pull(x, y) }
+    }
+  }
+}
+
+// A smooth hill under the bird. A sharp one would make ripples too fine for the grid to carry.
+fn pull(x: Int, y: Int) -> Int {
+  reach = bird_radius * bird_radius
+  max(reach - x * x - y * y, 0).pow(3) * click_pressure / reach.pow(3)
+}

@@ -1,0 +1,23 @@
+// The cave lies on a grid of square cells, which are numbered in rows from the top left. All
+// distances are in cells, and a cell's middle is half a cell from its corner.
+import shading { Vec2, vec2 }
+
+pub const width = 448
+pub const height = 256
+pub const cell_count = width * height
+
+pub type Cell = Int where 0 <= it < cell_count
+
+pub fn is_on_border(cell: Cell) -> Bool {
+  cell < width or cell >= cell_count - width or cell % width == 0 or cell % width == width - 1
+}
+
+pub fn middle_of(cell: Cell) -> Vec2 { vec2(F32(cell % width) + 0.5, F32(cell / width) + 0.5) }
+
+// A place that's off the grid gives the nearest cell on its border.
+pub fn cell_at(place: Vec2) -> Cell {
+  place.y.to_int_clamped(0, height - 1) * width + place.x.to_int_clamped(0, width - 1)
+}
+
+expect cell_at(middle_of(5000)) == 5000
+expect cell_at(vec2(-3, 999)) == cell_count - width
