@@ -1,0 +1,155 @@
+// Makes up a cave from a seed: chambers with pillars in them, the tunnels between, and one chamber
+// that no tunnel reaches.
+import random { Rng }
+import shading { Vec2, direction, noise, saturate, vec2 }
+import ./cave { Cave }
+import ./grid { Cell, cell_count, width }
+
+// The grid is divided into plots, and each has one chamber.
+const columns = 4
+const rows = 2
+const plot: Vec2 = vec2(F32(grid.width - 16) / columns, F32(grid.height - 16) / rows)
+
+// The points within `radius` of a line. A chamber or a pillar is a short, fat one.
+data Capsule { from: Vec2, to: Vec2, radius: F32 }
+
+fn Capsule.middle(self) -> Vec2 { @from.mix(@to, 0.5) }
+
+// It's negative inside.
+fn Capsule.distance(self, place: Vec2) -> F32 {
+  line = @to - @from
+  along = saturate((place - @from).dot(line) / max(line.length_squared(), 0.01))
+  (place - @from - line * along).length() - @radius
+}
+
+// `depths` says roughly how deep in the rock each cell is, and is negative in the open.
+pub data Layout {
+  cave: Cave,
+  depths: List<F32>,
+  start: Cell,
+  nest: Cell,
+  chambers: List<Vec2>,
+  sealed_chamber: Vec2,
+}
+
+// Rough walls can pinch a tunnel shut or break into the sealed chamber, so this tries until they
+// don't.
+pub fn carve(seed: Int) -> Layout {
+  var rng = random.new(seed)
+  loop {
+    if attempt(edit rng) is some(layout) { return layout }
+  }
+}
+
+fn attempt(edit rng: Rng) -> Layout? {
+  // Without a corner's plot, the others are still all joined to each other.
+  sealed = rng.choice([columns - 1, columns * (rows - 1), columns * rows - 1]) else never
+  var chambers = List<Capsule>()
+  for k in 0..columns * rows { chambers.push(chamber(edit rng, k, is_small: k == sealed)) }
+  tunnels = dig_tunnels(edit rng, chambers, sealed)
+  pillars = raise_pillars(edit rng, chambers, tunnels)
+  depths = sculpt(chambers + tunnels, pillars, grain: direction(between(edit rng, 0, 6)) * 500)
+  cave = Cave(cell => depths[cell] < 0)
+
+  sealed_chamber = chambers.remove(sealed).middle()
+  middles = chambers.map(each => each.middle())
+  start = grid.cell_at(middles[0])
+  if not cave.has_room(start) { return none }
+  flights = distances_from(start, cell => cave.has_room(cell))
+  if middles.any(middle => flights[grid.cell_at(middle)] is none) { return none }
+  if distances_from(start, cell => cave.is_open(cell))[grid.cell_at(sealed_chamber)] is not none {
+    return none
+  }
+
+  farthest = try middles.max_by(middle => flights[grid.cell_at(middle)] else 0)
+  Layout { cave, depths, start, nest: grid.cell_at(farthest), chambers: middles, sealed_chamber }
+}
+
+fn between(edit rng: Rng, low: F32, high: F32) -> F32 { low + F32(rng.float()) * (high - low) }
+
+fn chamber(edit rng: Rng, number: Int, is_small: Bool = false) -> Capsule {
+  shift = vec2(between(edit rng, -6, 6), between(edit rng, -10, 10))
+  middle = (vec2(F32(number % columns), F32(number / columns)) + 0.5) * plot + shift + 8
+  stretch = direction(between(edit rng, 0, 6.3)) * vec2(9, 16)
+  radius = if is_small { 18 } else { between(edit rng, 27, 37) }
+  Capsule { from: middle - stretch, to: middle + stretch, radius }
+}
+
+// Joins neighboring chambers in a random order, unless there's already a way between them.
+fn dig_tunnels(edit rng: Rng, chambers: [Capsule], sealed: Int) -> List<Capsule> {
+  var pairs = List<(Int, Int)>()
+  for k in 0..chambers.size {
+    if k % columns < columns - 1 { pairs.push((k, k + 1)) }
+    if k + columns < chambers.size { pairs.push((k, k + columns)) }
+  }
+
+  rng.shuffle(edit pairs)
+  var groups = List.filled_by(chambers.size, k => k), tunnels = List<Capsule>()
+  for (a, b) in pairs {
+    (kept, merged) = (groups[a], groups[b])
+    if a == sealed or b == sealed or kept == merged { continue }
+    groups = groups.map(group => if group == merged { kept } else { group })
+    tunnels.extend(crooked_tunnel(edit rng, chambers[a].middle(), chambers[b].middle()))
+  }
+
+  tunnels
+}
+
+fn crooked_tunnel(edit rng: Rng, from: Vec2, to: Vec2) -> List<Capsule> {
+  bend = from.mix(to, 0.5) + (to - from).perpendicular() * between(edit rng, -0.24, 0.24)
+  radius = between(edit rng, 12, 15)
+  [Capsule { from, to: bend, radius }, Capsule { from: bend, to, radius }]
+}
+
+// A pillar leaves a way past it: it stands off each tunnel's line, and away from other pillars.
+fn raise_pillars(edit rng: Rng, chambers: [Capsule], tunnels: [Capsule]) -> List<Capsule> {
+  var pillars = List<Capsule>()
+  for chamber in chambers {
+    for _ in 0..5 {
+      away = direction(between(edit rng, 0, 6.3)) * (chamber.radius * between(edit rng, 0.5, 0.75))
+      (foot, radius) = (chamber.middle() + away, between(edit rng, 3, 6.5))
+      is_in_the_way = tunnels.any(tunnel => tunnel.distance(foot) + tunnel.radius < radius + 5)
+        or pillars.any(other => other.distance(foot) < radius + 15)
+      if not is_in_the_way { pillars.push(Capsule { from: foot, to: foot, radius }) }
+    }
+  }
+
+  pillars
+}
+
+// Noise bends and roughens the shapes. `grain` picks the part of the noise that this cave uses.
+fn sculpt(hollows: [Capsule], pillars: [Capsule], grain: Vec2) -> List<F32> {
+  List.filled_by(cell_count, cell => {
+    place = grid.middle_of(cell)
+    sway = vec2(noise(place / 28 + grain), noise(place / 28 - grain)) - 0.5
+    bent = place + sway * 18
+    var depth: F32 = 99
+    for hollow in hollows { depth = min(depth, hollow.distance(bent)) }
+    if depth < 4 {
+      for pillar in pillars { depth = max(depth, -pillar.distance(bent)) }
+    }
+
+    max(depth + (noise(place / 9 + grain) - 0.5) * 4, 4 - distance_to_border(place))
+  })
+}
+
+fn distance_to_border(place: Vec2) -> F32 {
+  min(min(place.x, grid.width - place.x), min(place.y, grid.height - place.y))
+}
+
+// How many moves it takes to reach each cell through those that pass, or none if there's no way.
+pub fn distances_from(start: Cell, passes: fn(Cell) -> Bool) -> List<Int?> {
+  var distances = List<Int?>.filled(cell_count, none), frontier = Deque<(Cell, Int)>()
+  distances[start] = 0
+  frontier.push_back((start, 0))
+  while frontier.pop_front() is some((cell, distance)) {
+    for stride in [1, -1, width, -width] {
+      next = Cell.of(cell + stride) else continue
+      if distances[next] is not none or not passes(next) { continue }
+      distances[next] = distance + 1
+      frontier.push_back((next, distance + 1))
+    }
+  }
+
+  distances
+}
