@@ -1,0 +1,31 @@
+import ./test_caves { Box, cave_of, cell, hall }
+
+// Returns whether it touched rock on the way.
+fn fly_for(edit bird: Bird, cave: Cave, goal: Vec2, seconds: Int) -> Bool {
+  var has_touched = false
+  for _ in 0..seconds * 60 {
+    if bird.fly(cave, goal, 1.0 / 60.0) is not none { has_touched = true }
+  }
+
+  has_touched
+}
+
+test "in the open, it flies to its goal, faces that way, and stops" {
+  var bird = Bird(cell(100, 100))
+  expect not fly_for(edit bird, cave_of([hall]), vec2(100.5, 160.5), 8)
+  expect bird.perch == cell(100, 160)
+  expect bird.velocity.length() < 0.1 and bird.facing.y > 0.99
+}
+
+test "it slides along a wall that it meets at a slant" {
+  var bird = Bird(cell(30, 100))
+  expect fly_for(edit bird, cave_of([hall]), vec2(10, 180), 8)
+  expect bird.place.x >= 24 and bird.place.y > 170
+}
+
+test "it never gets through a thin wall" (x: u8, y: u8) {
+  cave = cave_of([Box { ..hall, right: 60 }, Box { ..hall, left: 61 }])
+  var bird = Bird(cell(50, 100))
+  _ = fly_for(edit bird, cave, vec2(F32(x), F32(y)), 4)
+  expect bird.place.x < 56 and bird.perch == grid.cell_at(bird.place)
+}

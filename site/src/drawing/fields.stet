@@ -1,0 +1,55 @@
+// The quantities that vary from cell to cell. They're copied into one texture for each frame, so
+// that shaders can read them smoothly between the cells.
+import gpu
+import graphics as g
+import shading { Rgba, Vec2, floor, rgba, transparent, vec2 }
+import ../air
+import ../grid
+import ../world { World }
+
+const grid_size: Vec2 = vec2(F32(grid.width), F32(grid.height))
+
+// `pressure` is 1.0 at the heart of a click, and `depth` is how far into the rock this place is.
+pub data Sample { pressure: F32, depth: F32 }
+
+pub type Fields { texture: g.Texture }
+
+pub fn Fields.new(edit frame: g.Frame, world: World, depths: gpu.Buffer<F32>) -> Fields {
+  pressures = gpu.Buffer.of(
+    List.filled_by(grid.cell_count, cell => F32(world.air.pressure(cell)) / air.click_pressure)
+  )
+  texture = frame.render_to_texture(grid.width, grid.height, transparent, (edit pass) => {
+    pass.fill_with_alpha(:replace, pixel => {
+      cell = grid.cell_at(vec2(pixel.x, pixel.y))
+      rgba(pressures.items()[cell], depths.items()[cell], 0, 0)
+    })
+  })
+
+  Fields { texture }
+}
+
+// This fits a cubic B-spline through the sixteen nearest cells, which hides the grid. The texture
+// blends neighbors by itself, so four well-placed reads are enough.
+pub fn Fields.at(self, place: Vec2) -> Sample {
+  corner = (place - 0.5).map(floor)
+  (across, down) = (spline_reads(place.x - 0.5 - corner.x), spline_reads(place.y - 0.5 - corner.y))
+  above = @read(corner, across.first, down.first)
+    .mix(@read(corner, across.second, down.first), across.blend)
+  below = @read(corner, across.first, down.second)
+    .mix(@read(corner, across.second, down.second), across.blend)
+  texel = above.mix(below, down.blend)
+  Sample { pressure: texel.r, depth: texel.g }
+}
+
+fn Fields.read(self, corner: Vec2, x: F32, y: F32) -> Rgba {
+  @texture.sample((corner + vec2(x, y) + 0.5) / grid_size)
+}
+
+// Where to read along one axis, and how far to blend from the first read to the second.
+data SplineReads { first: F32, second: F32, blend: F32 }
+
+fn spline_reads(t: F32) -> SplineReads {
+  (a, b, d) = ((1 - t).powi(3) / 6, (4 - 6 * t * t + 3 * t.powi(3)) / 6, t.powi(3) / 6)
+  blend = 1 - a - b
+  SplineReads { first: b / (a + b) - 1, second: d / blend + 1, blend }
+}
