@@ -1,6 +1,6 @@
 // The air in a cave, in whole units. Each cell holds an amount, and passes some of it to its four
 // neighbors at every tick. Other modules can only change it through these methods.
-import ./cave { Cave, bird_radius }
+import ./cave { Cave, bird_radius, rock }
 import ./grid { Cell, cell_count, width }
 
 // How much air an open cell holds when all is still.
@@ -20,9 +20,9 @@ pub const ripple_speed: F32 = (F32(stiffness) / 32).sqrt()
 // goes the other way.
 pub type Air {
   pub readonly cave: Cave,
-  pub readonly amounts: List<Int>,
-  pub readonly east: List<Int>,
-  pub readonly south: List<Int>,
+  pub readonly amounts: List<i32>,
+  pub readonly east: List<i32>,
+  pub readonly south: List<i32>,
 } where amounts.size == cell_count and east.size == cell_count and south.size == cell_count
   // The cave always holds exactly the air that it began with.
   claim @amounts.sum() == still_amounts(@cave).sum()
@@ -32,15 +32,17 @@ pub type Air {
   // Nothing flows into rock or out of it.
   claim stops_at_rock(@cave, @east, 1) and stops_at_rock(@cave, @south, width)
 
-// `stride` is how far a cell's number is from that of the neighbor that its flow goes to.
-pub spec fn stops_at_rock(cave: Cave, flows: [Int], stride: Int) -> Bool {
+// How far a cell's number is from that of the neighbor that its flow goes to.
+type Stride = Int where 1 <= it <= width
+
+pub spec fn stops_at_rock(cave: Cave, flows: [i32], stride: Int) -> Bool {
   flows.size == cell_count and every cell in 0..cell_count {
     flows[cell] == 0 or (cave.is_open(cell) and cave.is_open(cell + stride))
   }
 }
 
-fn still_amounts(cave: Cave) -> List<Int> {
-  cave.terrain.map(terrain => if terrain == :rock { 0 } else { calm })
+fn still_amounts(cave: Cave) -> List<i32> {
+  cave.carries.map(carry => if carry == rock { 0 } else { calm })
 }
 
 pub fn Air.new(take cave: Cave) -> Air {
@@ -58,31 +60,33 @@ pub fn Air.pressure(self, cell: Int) -> Int {
 pub fn Air.tick(edit self) {
   claim identical(@cave, old @cave)
 
-  push_flows(@cave, @amounts, edit @east, 1)
-  push_flows(@cave, @amounts, edit @south, width)
+  push_flows(@cave.carries, @amounts, edit @east, 1)
+  push_flows(@cave.carries, @amounts, edit @south, width)
   pass_air(edit @amounts, @east, 1)
   pass_air(edit @amounts, @south, width)
 }
 
 // Each flow speeds up toward the cell that has less air, and loses a little to drag. It never takes
 // more than a quarter of a cell's air, since the cell has four neighbors to give to.
-pub fn next_flow(flow: Int, from: Int, to: Int, carry: u8) -> Int {
-  pushed = (flow + (from - to) * stiffness / 32) * carry / 256
-  min(max(pushed, -(to / 4)), from / 4)
+pub inline fn next_flow(flow: i32, from: i32, to: i32, carry: u8) -> i32 {
+  pushed = (flow + (Int(from) - to) * stiffness / 32) * carry / 256
+  i32(min(max(pushed, -(to / 4)), from / 4))
 }
 
-fn push_flows(cave: Cave, amounts: [Int], edit flows: [Int], stride: Int) {
+fn push_flows(carries: [u8], amounts: [i32], edit flows: [i32], stride: Stride) {
+  proved require carries.size == cell_count and amounts.size == cell_count
+  proved require flows.size == cell_count
+
   for cell in 0..cell_count - width {
-    (here, there) = (cave.terrain[cell], cave.terrain[cell + stride])
-    if here == :rock or there == :rock { continue }
-    carry = min(here.carry, there.carry)
+    carry = min(carries[cell], carries[cell + stride])
+    if carry == rock { continue }
     flows[cell] = next_flow(flows[cell], amounts[cell], amounts[cell + stride], carry)
   }
 }
 
 // What one cell gives, its neighbor gets.
-fn pass_air(edit amounts: [Int], flows: [Int], stride: Int) {
-  proved require amounts.size == cell_count and flows.size == cell_count and 0 < stride <= width
+fn pass_air(edit amounts: [i32], flows: [i32], stride: Stride) {
+  proved require amounts.size == cell_count and flows.size == cell_count
   proved require every cell in cell_count - width..cell_count { flows[cell] == 0 }
   claim amounts.sum() == old amounts.sum()
   claim every cell in 0..cell_count {
@@ -102,7 +106,7 @@ fn pass_air(edit amounts: [Int], flows: [Int], stride: Int) {
 }
 
 // What flows into a cell from one side, less what flows out on the other.
-pub spec fn net_gain(flows: [Int], stride: Int, cell: Int) -> Int {
+pub spec fn net_gain(flows: [i32], stride: Int, cell: Int) -> Int {
   (flows.get(cell - stride) else 0) - (flows.get(cell) else 0)
 }
 
@@ -124,7 +128,7 @@ pub fn Air.click(edit self, perch: Cell) {
 }
 
 // A smooth hill under the bird. A sharp one would make ripples too fine for the grid to carry.
-fn pull(x: Int, y: Int) -> Int {
+fn pull(x: Int, y: Int) -> i32 {
   reach = bird_radius * bird_radius
-  max(reach - x * x - y * y, 0).pow(3) * click_pressure / reach.pow(3)
+  i32(max(reach - x * x - y * y, 0).pow(3) * click_pressure / reach.pow(3))
 }

@@ -1,37 +1,33 @@
 // Which cells are rock, and which are open to the air.
 import ./grid { Cell, cell_count, width }
 
-// `carry` is how much of a flow survives a tick, in 256ths. Air drags along a wall, which keeps a
-// tunnel from ringing for long.
-pub table Terrain | carry: u8 {
-  rock            | 0
-  beside_rock     | 190
-  open            | 252
-}
+// A cell's carry is how much of a flow through it survives a tick, in 256ths. Air drags along a
+// wall, which keeps a tunnel from ringing for long. These are bytes and not a variant's cases,
+// because the page reads them all several times in each frame.
+pub const rock: u8 = 0
+const beside_rock: u8 = 190
+const open_air: u8 = 252
 
-pub type Cave { pub readonly terrain: List<Terrain> } where terrain.size == cell_count
+pub type Cave { pub readonly carries: List<u8> } where carries.size == cell_count
   claim every cell in 0..cell_count {
-    if grid.is_on_border(cell) { @terrain[cell] == :rock }
+    if grid.is_on_border(cell) { @carries[cell] == rock }
   }
 
 // The border of the grid is always rock, so that the cave is closed.
 pub fn Cave.new(is_hollow: fn(Cell) -> Bool) -> Cave {
   hollow = List.filled_by(cell_count, cell => is_hollow(cell))
-  Cave { terrain: List.filled_by(cell_count, cell => terrain_at(hollow, cell)) }
+  Cave { carries: List.filled_by(cell_count, cell => carry_at(hollow, cell)) }
 }
 
-fn terrain_at(hollow: [Bool], cell: Cell) -> Terrain {
+fn carry_at(hollow: [Bool], cell: Cell) -> u8 {
   require hollow.size == cell_count
 
-  if grid.is_on_border(cell) or not hollow[cell] { return :rock }
-  if hollow[cell - 1] and hollow[cell + 1] and hollow[cell - width] and hollow[cell + width] {
-    :open
-  } else {
-    :beside_rock
-  }
+  if grid.is_on_border(cell) or not hollow[cell] { return rock }
+  is_clear = hollow[cell - 1] and hollow[cell + 1] and hollow[cell - width] and hollow[cell + width]
+  if is_clear { open_air } else { beside_rock }
 }
 
-pub fn Cave.is_open(self, cell: Int) -> Bool { 0 <= cell < cell_count and @terrain[cell] != :rock }
+pub fn Cave.is_open(self, cell: Int) -> Bool { 0 <= cell < cell_count and @carries[cell] != rock }
 
 // A bird covers the cells whose middles are within this distance of its own cell's.
 pub const bird_radius = 4

@@ -2,7 +2,7 @@ import ./test_caves { cave_of, cell, hall }
 
 test "the border is rock, even in a cave that's hollow everywhere" {
   cave = Cave(_ => true)
-  expect cave.terrain.count(terrain => terrain != :rock) == (width - 2) * (grid.height - 2)
+  expect cave.carries.count(carry => carry != rock) == (width - 2) * (grid.height - 2)
 }
 
 test "a bird has room only where all of it is clear of rock" {

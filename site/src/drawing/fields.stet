@@ -15,13 +15,13 @@ pub data Sample { pressure: F32, depth: F32 }
 pub type Fields { texture: g.Texture }
 
 pub fn Fields.new(edit frame: g.Frame, world: World, depths: gpu.Buffer<F32>) -> Fields {
-  pressures = gpu.Buffer.of(
-    List.filled_by(grid.cell_count, cell => F32(world.air.pressure(cell)) / air.click_pressure)
-  )
+  amounts = gpu.Buffer.of(world.air.amounts)
   texture = frame.render_to_texture(grid.width, grid.height, transparent, (edit pass) => {
     pass.fill_with_alpha(:replace, pixel => {
       cell = grid.cell_at(vec2(pixel.x, pixel.y))
-      rgba(pressures.items()[cell], depths.items()[cell], 0, 0)
+      (amount, depth) = (amounts.items()[cell], depths.items()[cell])
+      pressure = if depth < 0 { (F32(amount) - air.calm) / air.click_pressure } else { 0 }
+      rgba(pressure, depth, 0, 0)
     })
   })
 
