@@ -1,0 +1,132 @@
+// Picks out echoes from the pressure that reaches the bird after a click. It's never shown the
+// cave, only what the bird feels and where the bird is.
+import shading { Vec2 }
+import ./air { click_pressure, ripple_speed }
+import ./bearings { bearing_count, is_silent }
+import ./cave
+
+// It listens for this long after a click, which is enough for a wall some 50 cells away.
+pub const listening_ticks = 150
+
+// Until this tick, the click itself drowns out everything else.
+const first_clear_tick = 12
+
+// An echo has to stand out from the sound of this many ticks before and after it.
+const margin = 6
+
+// The grid slows fine ripples a little, and those are what the bird hears best.
+const echo_speed: F32 = ripple_speed * 0.96
+
+// Sound spreads as it goes, so this is compared with an echo's power times its age in ticks.
+const faintest_echo: Int = click_pressure * click_pressure / 2
+
+// An echo that seems to come from `spot`. Every place whose distance from `center` is about the
+// same would have taken as long to answer. `strength` is over 0.0 and at most 1.0. A double echo is
+// one that follows a louder one from the same side, so it has probably bounced more than once.
+pub type Echo {
+  pub readonly center: Vec2,
+  pub readonly spot: Vec2,
+  pub readonly strength: F32,
+  pub readonly is_double: Bool,
+  pub readonly tick: Int,
+}
+
+pub fn Echo.distance(self) -> F32 { (@spot - @center).length() }
+
+pub fn Echo.direction(self) -> Vec2 { (@spot - @center).normalize_or_zero() }
+
+// What was felt in one tick: the power from each bearing, and the pressure at the bird's middle.
+pub data Reading { place: Vec2, powers: List<Int>, pressure: Int }
+  where powers.size == bearing_count
+
+// The record of one click, which was made at `origin`.
+pub type Ear {
+  origin: Vec2,
+  pub readonly readings: List<Reading> = [],
+  pub readonly echoes: List<Echo> = [],
+}
+  // There's no echo unless some pressure has reached the bird.
+  claim @echoes.is_empty() or any reading in @readings { not is_silent(reading.powers) }
+
+pub fn Ear.new(origin: Vec2) -> Ear { Ear { origin } }
+
+pub fn Ear.is_listening(self) -> Bool { @readings.size < listening_ticks }
+
+// Takes in the pressures before and after a tick, and returns any echoes that are now clear.
+pub fn Ear.hear(edit self, place: Vec2, before: [Int], after: [Int]) -> List<Echo> {
+  require before.size == cave.bird_shape.size and after.size == before.size
+  claim if old @has_felt_nothing() and is_silent(before) and is_silent(after) {
+    @has_felt_nothing() and result.is_empty()
+  }
+
+  if not @is_listening() { return [] }
+  powers = bearings.powers(before, after)
+  @readings.push(Reading { place, powers, pressure: after[after.size / 2] })
+
+  tick = @readings.size - 1 - margin
+  if tick < first_clear_tick { return [] }
+  found = @peaks(tick).map(bearing => @echo(tick, bearing))
+  @echoes.extend(found)
+  found
+}
+
+pub spec fn Ear.has_felt_nothing(self) -> Bool {
+  every reading in @readings { is_silent(reading.powers) }
+}
+
+// Bearings wrap around.
+fn Ear.power(self, tick: Int, bearing: Int) -> Int {
+  @readings[tick].powers[bearing.floor_mod(bearing_count)]
+}
+
+// The bearings from which an echo came at this tick. A loud echo spills into other bearings, so
+// whatever has under a fifth of its power is ignored.
+fn Ear.peaks(self, tick: Int) -> List<Int> {
+  claim result.is_empty() or not is_silent(@readings[tick].powers)
+
+  var loudest = 0, peaks = List<Int>()
+  for reading in @readings[tick - margin..] { loudest = max(loudest, reading.powers.max() else 0) }
+  for bearing, power in @readings[tick].powers {
+    is_loud = power * tick >= faintest_echo and power >= loudest / 5
+    if is_loud and @is_summit(tick, bearing) { peaks.push(bearing) }
+  }
+
+  peaks
+}
+
+fn Ear.is_summit(self, tick: Int, bearing: Int) -> Bool {
+  for other_tick in tick - margin..=tick + margin {
+    for other_bearing in bearing - 1..=bearing + 1 {
+      if @power(other_tick, other_bearing) > @power(tick, bearing) { return false }
+    }
+  }
+
+  true
+}
+
+fn Ear.echo(self, tick: Int, bearing: Int) -> Echo {
+  (left, peak, right) =
+    (@power(tick, bearing - 1), @power(tick, bearing), @power(tick, bearing + 1))
+
+  // The top of a parabola through these three gives the bearing more finely.
+  shift = F32(right - left) / F32(max(2 * peak - left - right, 1)) / 2
+  place = @readings[tick].place
+  spot = turning_point(@origin, place, bearings.toward(F32(bearing) + shift), tick)
+  strength = min((F32(peak * tick) / F32(faintest_echo)).sqrt() / 9, 1)
+  echo = Echo { center: @origin.mix(place, 0.5), spot, strength, is_double: false, tick }
+  Echo { ..echo, is_double: @echoes.any(earlier => earlier.hides(echo)) }
+}
+
+// Where a ripple turned back, if it left `origin` and reached `place` from `direction`. The bird
+// has flown on since it clicked, so the way out and the way back aren't the same length.
+fn turning_point(origin: Vec2, place: Vec2, direction: Vec2, tick: Int) -> Vec2 {
+  (journey, flown) = ((F32(tick) + 0.5) * echo_speed, place - origin)
+  way_back = (journey * journey - flown.length_squared()) / (2 * (journey + flown.dot(direction)))
+  place + direction * way_back
+}
+
+fn Echo.hides(self, later: Echo) -> Bool {
+  later.distance() > @distance() + 5
+    and @direction().dot(later.direction()) > 0.7
+    and @strength > later.strength * 0.7
+}
