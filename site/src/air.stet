@@ -55,8 +55,8 @@ pub fn Air.pressure(self, cell: Int) -> Int {
   if @cave.is_open(cell) { @amounts[cell] - calm } else { 0 }
 }
 
-// The pressure in each cell that a bird covers, in the order of `bird_shape`. It's all that the bird
-// ever learns from the air.
+// The pressure in each cell that a bird covers, in the order of `bird_shape`. It's all that the
+// bird ever learns from the air.
 pub fn Air.feel(self, perch: Cell) -> List<Int> {
   cave.bird_shape.map(offset => @pressure(offset.from(perch)))
 }

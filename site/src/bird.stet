@@ -6,7 +6,7 @@ import ./cave { Cave }
 import ./grid { Cell }
 
 // In cells a second. It's much slower than a ripple, so that its echoes catch up with it.
-pub const top_speed: F32 = 19
+pub const top_speed: F32 = 14
 
 // When the way is blocked, it tries turning by each of these angles.
 const swerves: [F32; _] = [0, 0.5, -0.5, 1, -1, 1.35, -1.35]

@@ -1,22 +1,4 @@
-import ./air { Air }
-import ./cave { Cave }
-import ./grid
-import ./test_caves { Box, cave_of, cell, hall }
-
-// Clicks at (130, 130), and listens while drifting by this much in each tick.
-fn echoes_in(cave: Cave, drift: Vec2 = Vec2.zero()) -> List<Echo> {
-  var air = Air(cave), place = grid.middle_of(cell(130, 130)), ear = Ear(place)
-  air.click(cell(130, 130))
-  while ear.is_listening() {
-    place += drift
-    perch = grid.cell_at(place)
-    before = air.feel(perch)
-    air.tick()
-    _ = ear.hear(grid.middle_of(perch), before, air.feel(perch))
-  }
-
-  ear.echoes
-}
+import ./test_caves { Box, cave_of, echoes_in, hall }
 
 fn is_near(echo: Echo, x: F32, y: F32) -> Bool { (echo.spot - shading.vec2(x, y)).length() < 2 }
 

@@ -19,5 +19,21 @@ pub fn cell_at(place: Vec2) -> Cell {
   place.y.to_int_clamped(0, height - 1) * width + place.x.to_int_clamped(0, width - 1)
 }
 
+// The cells whose middles are within `radius` of a place.
+pub fn cells_around(place: Vec2, radius: F32) -> List<Cell> {
+  (first, last) = (cell_at(place - radius), cell_at(place + radius))
+  var cells = List<Cell>()
+  for row in first / width..=last / width {
+    for column in first % width..=last % width {
+      cell = row * width + column
+      if (middle_of(cell) - place).length() <= radius { cells.push(cell) }
+    }
+  }
+
+  cells
+}
+
+expect cells_around(middle_of(5000), 1) == [5000 - width, 4999, 5000, 5001, 5000 + width]
+expect cells_around(middle_of(0), 1) == [0, 1, width]
 expect cell_at(middle_of(5000)) == 5000
 expect cell_at(vec2(-3, 999)) == cell_count - width

@@ -1,5 +1,8 @@
 // Plain caves whose echoes can be worked out by hand.
+import shading { Vec2 }
+import ./air { Air }
 import ./cave { Cave }
+import ./ear { Ear, Echo }
 import ./grid { Cell, width }
 
 // It covers the columns from `left` up to `right`, and the rows from `top` up to `bottom`.
@@ -16,3 +19,18 @@ pub fn cave_of(rooms: [Box], pillars: [Box] = []) -> Cave {
 }
 
 pub const hall = Box { left: 20, top: 20, right: 241, bottom: 241 }
+
+// Clicks at (130, 130), and listens while drifting by this much in each tick.
+pub fn echoes_in(cave: Cave, drift: Vec2 = Vec2.zero()) -> List<Echo> {
+  var air = Air(cave), place = grid.middle_of(cell(130, 130)), ear = Ear(place)
+  air.click(cell(130, 130))
+  while ear.is_listening() {
+    place += drift
+    perch = grid.cell_at(place)
+    before = air.feel(perch)
+    air.tick()
+    _ = ear.hear(grid.middle_of(perch), before, air.feel(perch))
+  }
+
+  ear.echoes
+}

@@ -10,18 +10,20 @@ import ../world { World }
 const grid_size: Vec2 = vec2(F32(grid.width), F32(grid.height))
 
 // `pressure` is 1.0 at the heart of a click, and `depth` is how far into the rock this place is.
-pub data Sample { pressure: F32, depth: F32 }
+// `clearness` is the map's.
+pub data Sample { pressure: F32, depth: F32, clearness: F32 }
 
 pub type Fields { texture: g.Texture }
 
 pub fn Fields.new(edit frame: g.Frame, world: World, depths: gpu.Buffer<F32>) -> Fields {
   amounts = gpu.Buffer.of(world.air.amounts)
+  clearness = gpu.Buffer.of(world.chart.clearness)
   texture = frame.render_to_texture(grid.width, grid.height, transparent, (edit pass) => {
     pass.fill_with_alpha(:replace, pixel => {
       cell = grid.cell_at(vec2(pixel.x, pixel.y))
       (amount, depth) = (amounts.items()[cell], depths.items()[cell])
       pressure = if depth < 0 { (F32(amount) - air.calm) / air.click_pressure } else { 0 }
-      rgba(pressure, depth, 0, 0)
+      rgba(pressure, depth, clearness.items()[cell], 0)
     })
   })
 
@@ -38,7 +40,7 @@ pub fn Fields.at(self, place: Vec2) -> Sample {
   below = @read(corner, across.first, down.second)
     .mix(@read(corner, across.second, down.second), across.blend)
   texel = above.mix(below, down.blend)
-  Sample { pressure: texel.r, depth: texel.g }
+  Sample { pressure: texel.r, depth: texel.g, clearness: texel.b }
 }
 
 fn Fields.read(self, corner: Vec2, x: F32, y: F32) -> Rgba {

@@ -5,6 +5,7 @@ import graphics as g
 import shading { Camera2d, Rgb, Vec2, black, direction, exp, noise, rgb, transparent, vec2 }
 import ../world { World }
 import ./fields { Fields }
+import ./ink
 import ./ripples
 import ./swiftlet
 
@@ -19,9 +20,16 @@ pub fn Picture.draw(self, canvas: HTMLCanvasElement, world: World, view: Camera2
   var frame = g.Frame.new(canvas)
   fields = Fields(edit frame, world, @depths)
   pixel_size = view.size.y / F32(frame.height)
+  inks = ink.pile_up(edit frame, world.chart.arcs, view, world.time)
   scene = frame.render_to_texture(frame.width, frame.height, transparent, (edit pass) => {
     pass.camera = view
-    pass.fill(pixel => darkness(pixel.position_2d()) + ripples.glow(fields.at(pixel.position_2d())))
+    pass.fill(pixel => {
+      here = fields.at(pixel.position_2d())
+      darkness(pixel.position_2d())
+        + ink.color(inks.sample(pixel.uv), here.clearness)
+        + ripples.glow(here)
+    })
+
     pass.draw_quads(
       gpu.Buffer.of([world.bird]),
       :premultiplied,

@@ -1,0 +1,80 @@
+// The bird's map. It takes nothing but echoes, which only the ear can make, and is never shown the
+// cave.
+import shading { Vec2, smoothstep }
+import ./ear { Echo }
+import ./grid { Cell, cell_count }
+
+// A long stay in one cave would otherwise slow the drawing without limit.
+const most_arcs = 4000
+
+// An arc runs this far to each side of its echo, in cells, unless it would curl around the bird.
+const arc_reach: F32 = 11
+const widest_angle: F32 = 0.6
+
+// A piece of the circle on which an echo's source lies. It spans `half_angle` radians to each side
+// of `direction`.
+pub data Arc {
+  center: Vec2,
+  direction: Vec2,
+  radius: F32,
+  half_angle: F32,
+  strength: F32,
+  is_ghost: Bool,
+  painted_at: F32,
+}
+
+pub fn Arc.of(echo: Echo, time: F32) -> Arc {
+  Arc {
+    center: echo.center,
+    direction: echo.direction(),
+    radius: echo.distance(),
+    half_angle: min(arc_reach / echo.distance(), widest_angle),
+    strength: echo.strength,
+    is_ghost: echo.is_double,
+    painted_at: time,
+  }
+}
+
+pub fn Arc.middle(self) -> Vec2 { @center + @direction * @radius }
+
+// How far a place is beyond the arc's circle. It's negative on the bird's side.
+pub fn Arc.beyond(self, place: Vec2) -> F32 { (place - @center).length() - @radius }
+
+// How far round the arc a place is: 0.0 in line with its middle, and 1.0 with either end.
+pub fn Arc.sideways(self, place: Vec2) -> F32 {
+  offset = place - @center
+  @direction.cross(offset).abs().atan2(@direction.dot(offset)) / @half_angle
+}
+
+// `clearness` goes from 0.0 toward 1.0 as more echoes show that a cell is open air.
+pub type Chart { pub readonly arcs: List<Arc>, pub readonly clearness: List<F32> }
+  where clearness.size == cell_count
+
+pub fn Chart.new() -> Chart { Chart { arcs: [], clearness: List.filled(cell_count, 0) } }
+
+pub fn Chart.paint(edit self, echo: Echo, time: F32) {
+  arc = Arc.of(echo, time)
+  if @arcs.size >= most_arcs { @forget_faintest() }
+  @arcs.push(arc)
+  if not arc.is_ghost { @clear_up_to(arc) }
+}
+
+fn Chart.forget_faintest(edit self) {
+  var faintest = 0
+  for k, arc in @arcs {
+    if arc.strength < @arcs[faintest].strength { faintest = k }
+  }
+
+  _ = @arcs.swap_remove(faintest)
+}
+
+// The echo came straight back, so the wedge between the bird and the arc is open.
+fn Chart.clear_up_to(edit self, arc: Arc) {
+  halfway = arc.center.mix(arc.middle(), 0.5)
+  for cell in grid.cells_around(halfway, arc.radius / 2 + arc_reach) {
+    place = grid.middle_of(cell)
+    if arc.beyond(place) > 0 { continue }
+    share = smoothstep(0, -3, arc.beyond(place)) * smoothstep(1.2, 0.2, arc.sideways(place))
+    @clearness[cell] += (1 - @clearness[cell]) * share * min(0.15 + arc.strength, 0.6)
+  }
+}
