@@ -8,8 +8,8 @@ import ./grid { Cell }
 // In cells a second. It's much slower than a ripple, so that its echoes catch up with it.
 pub const top_speed: F32 = 14
 
-// When the way is blocked, it tries turning by each of these angles.
-const swerves: [F32; _] = [0, 0.5, -0.5, 1, -1, 1.35, -1.35]
+// How fast it springs back from rock that it has touched.
+const rebound: F32 = 5
 
 // `perch` is the cell that it clicks and listens from. `facing` has a length of 1, and `wingbeat`
 // is an angle that goes round once for each flap.
@@ -24,7 +24,7 @@ pub type Bird {
 pub fn Bird.new(perch: Cell) -> Bird { Bird { perch, place: grid.middle_of(perch) } }
 
 // Flies toward `goal` for a moment, and slows as it gets there. If it brushes against rock, this
-// returns the direction that was blocked.
+// returns the direction of the rock.
 pub fn Bird.fly(edit self, cave: Cave, goal: Vec2, seconds: F32) -> Vec2? {
   // A bird that's clear of the rock stays clear of it.
   claim if cave.has_room(old @perch) { cave.has_room(@perch) }
@@ -34,16 +34,32 @@ pub fn Bird.fly(edit self, cave: Cave, goal: Vec2, seconds: F32) -> Vec2? {
   @velocity = @velocity.mix(wanted, seconds * 6)
   @flap(seconds)
 
-  for swerve in swerves {
-    place = @place + @velocity.rotate(direction(swerve)) * (swerve.cos() * seconds)
-    perch = grid.cell_at(place)
-    if cave.has_room(perch) {
-      (@place, @perch) = (place, perch)
-      return if swerve == 0 { none } else { @velocity.normalize() }
-    }
+  ahead = @place + @velocity * seconds
+  if @move_to(cave, ahead) { return none }
+
+  // It keeps its speed along the rock, so that it glances off and doesn't stick.
+  _ = @move_to(cave, vec2(ahead.x, @place.y)) or @move_to(cave, vec2(@place.x, ahead.y))
+  away = way_out(cave, grid.cell_at(ahead)).normalize() else -@velocity.normalize_or_zero()
+  @velocity += away * max(rebound - @velocity.dot(away), 0)
+  -away
+}
+
+// Returns false if there's no room there.
+fn Bird.move_to(edit self, cave: Cave, place: Vec2) -> Bool {
+  perch = grid.cell_at(place)
+  if not cave.has_room(perch) { return false }
+  (@place, @perch) = (place, perch)
+  true
+}
+
+// Points from a cell that's too near the rock toward those that aren't.
+fn way_out(cave: Cave, blocked: Cell) -> Vec2 {
+  var sum = Vec2.zero()
+  for cell in grid.cells_around(grid.middle_of(blocked), 2.5) {
+    if cave.has_room(cell) { sum += grid.middle_of(cell) - grid.middle_of(blocked) }
   }
 
-  @velocity.normalize()
+  sum
 }
 
 // It turns to face the way that it's going, and beats its wings fastest when it hovers.

@@ -29,3 +29,11 @@ test "it never gets through a thin wall" (x: u8, y: u8) {
   _ = fly_for(edit bird, cave, vec2(F32(x), F32(y)), 4)
   expect bird.place.x < 56 and bird.perch == grid.cell_at(bird.place)
 }
+
+test "it glances around a round pillar that's in its way" {
+  pillar = vec2(120, F32(each(94, 97, 99, 103)))
+  cave = Cave(at => hall.has(at) and (grid.middle_of(at) - pillar).length() > 6)
+  var bird = Bird(cell(100, 100))
+  expect fly_for(edit bird, cave, vec2(150.5, 100.5), 10)
+  expect bird.perch == cell(150, 100)
+}

@@ -126,7 +126,7 @@ fn sculpt(hollows: [Capsule], pillars: [Capsule], grain: Vec2) -> List<F32> {
     var depth: F32 = 99
     for hollow in hollows { depth = min(depth, hollow.distance(bent)) }
     if depth < 4 {
-      for pillar in pillars { depth = max(depth, -pillar.distance(bent)) }
+      for pillar in pillars { depth = max(depth, -pillar.distance(place)) }
     }
 
     max(depth + (noise(place / 9 + grain) - 0.5) * 4, 4 - distance_to_border(place))
