@@ -8,7 +8,7 @@ import ./grid { Cell, cell_count }
 const most_arcs = 4000
 
 // An arc runs this far to each side of its echo, in cells, unless it would curl around the bird.
-const arc_reach: F32 = 11
+const arc_reach: F32 = 9
 const widest_angle: F32 = 0.6
 
 // A piece of the circle on which an echo's source lies. It spans `half_angle` radians to each side

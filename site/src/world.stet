@@ -3,14 +3,18 @@ import shading { Vec2 }
 import ./air { Air }
 import ./bird { Bird }
 import ./carving { Layout }
-import ./chart { Chart }
+import ./chart { Arc, Chart }
 import ./ear { Ear }
 import ./grid
+import ./pilot { Pilot }
 
 pub const step_seconds: F32 = 1.0 / 60.0
 const ticks_per_step = 2
 
-// `goal` is where the bird has been sent.
+// The pilot thinks again after this many steps.
+const steps_between_plans = 20
+
+// `goal` is where the bird is heading. The pilot chooses it, unless the bird `is_guided`.
 pub type World {
   pub readonly layout: Layout,
   pub readonly air: Air,
@@ -19,7 +23,9 @@ pub type World {
   pub readonly chart: Chart = Chart(),
   pub readonly goal: Vec2,
   pub readonly clicks: Int = 0,
-  pub readonly time: F32 = 0,
+  pub readonly is_guided: Bool = false,
+  pilot: Pilot = Pilot(),
+  steps: Int = 0,
 }
 
 pub fn World.new(take layout: Layout) -> World {
@@ -29,7 +35,15 @@ pub fn World.new(take layout: Layout) -> World {
   world
 }
 
-pub fn World.send_to(edit self, goal: Vec2) { @goal = goal }
+// In seconds since the bird came into this cave.
+pub fn World.time(self) -> F32 { F32(@steps) * step_seconds }
+
+pub fn World.nest(self) -> Vec2 { grid.middle_of(@layout.nest) }
+
+pub fn World.send_to(edit self, goal: Vec2) { (@goal, @is_guided) = (goal, true) }
+
+// Leaves the bird to find its own way.
+pub fn World.let_go(edit self) { @is_guided = false }
 
 pub fn World.click(edit self) {
   @air.click(@bird.perch)
@@ -38,10 +52,21 @@ pub fn World.click(edit self) {
 }
 
 pub fn World.step(edit self) {
-  @time += step_seconds
-  _ = @bird.fly(@air.cave, @goal, step_seconds)
+  @steps += 1
+  @fly()
   if not @ear.is_listening() { @click() }
   for _ in 0..ticks_per_step { @tick_and_listen() }
+}
+
+fn World.fly(edit self) {
+  // It waits for its first echoes before it sets off.
+  if not @is_guided and @clicks > 1 and @steps % steps_between_plans == 0 {
+    @goal = @pilot.steer(@chart, @bird.place, @nest())
+  }
+
+  if @bird.fly(@air.cave, @goal, step_seconds) is some(toward_rock) {
+    @pilot.bump(@bird.place, toward_rock)
+  }
 }
 
 // This is the only way that anything gets onto the map.
@@ -49,6 +74,7 @@ fn World.tick_and_listen(edit self) {
   before = @air.feel(@bird.perch)
   @air.tick()
   for echo in @ear.hear(grid.middle_of(@bird.perch), before, @air.feel(@bird.perch)) {
-    @chart.paint(echo, @time)
+    @chart.paint(echo, @time())
+    @pilot.heed(Arc.of(echo, @time()))
   }
 }

@@ -9,3 +9,14 @@ test "the bird flies where it's sent, and clicks on the way" {
   run_for(edit world, 4)
   expect (world.bird.place - goal).length() < 1 and world.clicks > 1
 }
+
+test "left alone, the bird finds its nest, and most of the walls that it paints are real" {
+  set_time_limit(120s)
+  var world = World(carving.carve(each(1, 18)))
+  while (world.bird.place - world.nest()).length() > 6 and world.time() < 120 { world.step() }
+  expect world.time() < 120
+
+  walls = world.chart.arcs.filter(arc => not arc.is_ghost)
+  real = walls.count(arc => world.layout.depths[grid.cell_at(arc.middle())].abs() < 3)
+  expect real > 50 and real * 10 > walls.size * 7
+}

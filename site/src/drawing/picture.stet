@@ -20,7 +20,7 @@ pub fn Picture.draw(self, canvas: HTMLCanvasElement, world: World, view: Camera2
   var frame = g.Frame.new(canvas)
   fields = Fields(edit frame, world, @depths)
   pixel_size = view.size.y / F32(frame.height)
-  inks = ink.pile_up(edit frame, world.chart.arcs, view, world.time)
+  inks = ink.pile_up(edit frame, world.chart.arcs, view, world.time())
   scene = frame.render_to_texture(frame.width, frame.height, transparent, (edit pass) => {
     pass.camera = view
     pass.fill(pixel => {

@@ -1,0 +1,103 @@
+// How the bird finds its own way when nobody guides it. It knows only its map and the rock that it
+// has brushed against, so a gap in the map can lure it into a wall, and a ghost can turn it back.
+import shading { Vec2, smoothstep, vec2 }
+import ./chart { Arc, Chart }
+import ./grid
+
+// It plans over a lattice of waypoints that are this many cells apart.
+const spacing = 4
+const columns = grid.width / spacing
+const rows = grid.height / spacing
+
+type Waypoint = Int where 0 <= it < columns * rows
+
+// It steers at the waypoint that's this many along its route, which rounds off the corners.
+const look_ahead = 3
+
+// What it believes of one waypoint. `suspicion` comes from echoes, and stops at 1.0 because they
+// can mislead. `bruises` has no limit, so it will try every false wall before it gives up on a real
+// one.
+data Belief { suspicion: F32 = 0, bruises: F32 = 0 }
+
+pub type Pilot { beliefs: List<Belief> } where beliefs.size == columns * rows
+
+pub fn Pilot.new() -> Pilot { Pilot { beliefs: List.filled(columns * rows, Belief {}) } }
+
+fn place_of(waypoint: Waypoint) -> Vec2 {
+  (vec2(F32(waypoint % columns), F32(waypoint / columns)) + 0.5) * spacing
+}
+
+fn nearest(place: Vec2) -> Waypoint {
+  at = place / spacing
+  at.y.to_int_clamped(0, rows - 1) * columns + at.x.to_int_clamped(0, columns - 1)
+}
+
+// ## Learning
+
+// A wall needs a wide berth, and there's probably more rock behind it. Only an arc's middle is
+// trusted, since its ends often reach across the mouth of a tunnel.
+pub fn Pilot.heed(edit self, arc: Arc) {
+  if arc.is_ghost { return }
+  for waypoint, edit belief in @beliefs {
+    offset = place_of(waypoint) - arc.middle()
+    (behind, aside) = (offset.dot(arc.direction), offset.cross(arc.direction).abs())
+    if aside > 10 { continue }
+    share = smoothstep(-9, -2, behind) * smoothstep(18, 8, behind) * smoothstep(10, 3, aside)
+    belief.suspicion = min(belief.suspicion + share * arc.strength, 1)
+  }
+}
+
+pub fn Pilot.bump(edit self, place: Vec2, toward_rock: Vec2) {
+  rock = place + toward_rock * 6
+  for waypoint, edit belief in @beliefs {
+    belief.bruises += smoothstep(9, 4, (place_of(waypoint) - rock).length())
+  }
+}
+
+// ## Planning
+
+// The place to fly toward for now, on the safest way that it knows to `goal`.
+pub fn Pilot.steer(self, chart: Chart, place: Vec2, goal: Vec2) -> Vec2 {
+  onward = @ways_to(chart, nearest(goal), nearest(place))
+  var waypoint = nearest(place)
+  for _ in 0..look_ahead { waypoint = onward[waypoint] else return goal }
+  place_of(waypoint)
+}
+
+data Visit { waypoint: Waypoint, cost: F32 }
+
+fn is_cheaper(a: Visit, b: Visit) -> Bool { a.cost < b.cost }
+
+// Searches out from the goal, by Dijkstra's method, until it gets to `start`. The result gives the
+// next waypoint after each one that it reached.
+fn Pilot.ways_to(self, chart: Chart, goal: Waypoint, start: Waypoint) -> List<Waypoint?> {
+  var onward = List<Waypoint?>.filled(columns * rows, none)
+  var costs = List<F32>.filled(columns * rows, 1e30), frontier = Heap<Visit>()
+  costs[goal] = 0
+  frontier.push(Visit { waypoint: goal, cost: 0 }, is_cheaper)
+  while frontier.pop(is_cheaper) is some(visit) and visit.waypoint != start {
+    if visit.cost > costs[visit.waypoint] { continue }
+    toll = @toll(chart, visit.waypoint)
+    for (x, y) in moves {
+      (column, row) = (visit.waypoint % columns + x, visit.waypoint / columns + y)
+      if not (0 <= column < columns and 0 <= row < rows) { continue }
+      (next, cost) = (row * columns + column, visit.cost + toll * F32(x * x + y * y).sqrt())
+      if cost >= costs[next] { continue }
+      (costs[next], onward[next]) = (cost, visit.waypoint)
+      frontier.push(Visit { waypoint: next, cost }, is_cheaper)
+    }
+  }
+
+  onward
+}
+
+const moves: List<(Int, Int)> = [
+  (1, 0), (1, 1), (0, 1), (-1, 1), (-1, 0), (-1, -1), (0, -1), (1, -1),
+]
+
+// Known air is cheapest to cross, and the unknown is cheaper than anything that looks like rock.
+fn Pilot.toll(self, chart: Chart, waypoint: Waypoint) -> F32 {
+  clearness = chart.clearness[grid.cell_at(place_of(waypoint))]
+  belief = @beliefs[waypoint]
+  2 - clearness + belief.suspicion * 120 * (1 - clearness * 0.7) + belief.bruises * 150
+}
