@@ -50,7 +50,7 @@ task play {
 
     while unspent >= step_seconds {
       world.step()
-      camera.follow(world.bird.place, false, step_seconds)
+      camera.follow(world.bird.place, world.daylight() > 150, step_seconds)
       unspent -= step_seconds
     }
 

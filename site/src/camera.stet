@@ -5,7 +5,7 @@ import ./grid
 const whole_grid: Vec2 = vec2(F32(grid.width), F32(grid.height))
 
 // While it follows the bird, a window of any shape shows this many cells.
-const close_area: F32 = 250 * 156
+const close_area: F32 = 216 * 135
 
 // `pulled_back` goes from 0.0, close to the bird, to 1.0, with the whole cave in view.
 pub type Camera { focus: Vec2, pulled_back: F32 = 0 }

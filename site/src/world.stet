@@ -7,12 +7,18 @@ import ./chart { Arc, Chart }
 import ./ear { Ear }
 import ./grid
 import ./pilot { Pilot }
+import ./survey
 
 pub const step_seconds: F32 = 1.0 / 60.0
 const ticks_per_step = 2
 
 // The pilot thinks again after this many steps.
 const steps_between_plans = 20
+
+// The bird is home once it comes this near to its nest.
+const nest_radius: F32 = 9
+
+pub data Homecoming { time: F32, percent_charted: Int }
 
 // `goal` is where the bird is heading. The pilot chooses it, unless the bird `is_guided`.
 pub type World {
@@ -24,6 +30,7 @@ pub type World {
   pub readonly goal: Vec2,
   pub readonly clicks: Int = 0,
   pub readonly is_guided: Bool = false,
+  pub readonly homecoming: Homecoming? = none,
   pilot: Pilot = Pilot(),
   steps: Int = 0,
 }
@@ -40,6 +47,11 @@ pub fn World.time(self) -> F32 { F32(@steps) * step_seconds }
 
 pub fn World.nest(self) -> Vec2 { grid.middle_of(@layout.nest) }
 
+// How far daylight has spread from the nest, in cells.
+pub fn World.daylight(self) -> F32 {
+  if @homecoming is some(homecoming) { (@time() - homecoming.time) * 130 } else { 0 }
+}
+
 pub fn World.send_to(edit self, goal: Vec2) { (@goal, @is_guided) = (goal, true) }
 
 // Leaves the bird to find its own way.
@@ -54,19 +66,34 @@ pub fn World.click(edit self) {
 pub fn World.step(edit self) {
   @steps += 1
   @fly()
-  if not @ear.is_listening() { @click() }
+  @notice_nest()
+  if @is_ready_to_click() { @click() }
   for _ in 0..ticks_per_step { @tick_and_listen() }
 }
 
 fn World.fly(edit self) {
   // It waits for its first echoes before it sets off.
-  if not @is_guided and @clicks > 1 and @steps % steps_between_plans == 0 {
+  is_searching = not @is_guided and @clicks > 1 and @homecoming is none
+  if is_searching and @steps % steps_between_plans == 0 {
     @goal = @pilot.steer(@chart, @bird.place, @nest())
   }
 
   if @bird.fly(@air.cave, @goal, step_seconds) is some(toward_rock) {
     @pilot.bump(@bird.place, toward_rock)
   }
+}
+
+fn World.notice_nest(edit self) {
+  if @homecoming is not none or (@bird.place - @nest()).length() > nest_radius { return }
+  percent_charted = survey.percent_charted(@layout, @chart.arcs)
+  @homecoming = Homecoming { time: @time(), percent_charted }
+  @goal = @nest() + (@bird.place - @nest()) * 0.8
+}
+
+// It clicks again as soon as the last echoes are in, unless it's resting at home.
+fn World.is_ready_to_click(self) -> Bool {
+  not @ear.is_listening()
+    and (@homecoming is none or (@bird.place - @nest()).length() > nest_radius * 2)
 }
 
 // This is the only way that anything gets onto the map.

@@ -1,3 +1,5 @@
+import ./test_caves { cave_of, cell, hall, layout_of }
+
 fn run_for(edit world: World, seconds: Int) {
   for _ in 0..seconds * 60 { world.step() }
 }
@@ -13,10 +15,20 @@ test "the bird flies where it's sent, and clicks on the way" {
 test "left alone, the bird finds its nest, and most of the walls that it paints are real" {
   set_time_limit(120s)
   var world = World(carving.carve(each(1, 18)))
-  while (world.bird.place - world.nest()).length() > 6 and world.time() < 120 { world.step() }
-  expect world.time() < 120
+  while world.homecoming is none and world.time() < 120 { world.step() }
+  expect (world.homecoming?.percent_charted else 0) > 20
 
   walls = world.chart.arcs.filter(arc => not arc.is_ghost)
   real = walls.count(arc => world.layout.depths[grid.cell_at(arc.middle())].abs() < 3)
   expect real > 50 and real * 10 > walls.size * 7
+}
+
+test "at its nest, the bird stops clicking and daylight spreads" {
+  var world = World(layout_of(cave_of([hall]), nest: cell(150, 130)))
+  world.send_to(world.nest())
+  expect world.daylight() == 0
+  run_for(edit world, 3)
+  clicks = world.clicks
+  run_for(edit world, 3)
+  expect world.homecoming is not none and world.clicks == clicks and world.daylight() > 400
 }

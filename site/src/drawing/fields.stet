@@ -40,7 +40,7 @@ pub fn Fields.at(self, place: Vec2) -> Sample {
   below = @read(corner, across.first, down.second)
     .mix(@read(corner, across.second, down.second), across.blend)
   texel = above.mix(below, down.blend)
-  Sample { pressure: texel.r, depth: texel.g, clearness: texel.b }
+  Sample { pressure: texel.r, depth: texel.g + overshoot(place), clearness: texel.b }
 }
 
 fn Fields.read(self, corner: Vec2, x: F32, y: F32) -> Rgba {
@@ -54,4 +54,9 @@ fn spline_reads(t: F32) -> SplineReads {
   (a, b, d) = ((1 - t).powi(3) / 6, (4 - 6 * t * t + 3 * t.powi(3)) / 6, t.powi(3) / 6)
   blend = 1 - a - b
   SplineReads { first: b / (a + b) - 1, second: d / blend + 1, blend }
+}
+
+// How far a place is beyond the edge of the grid, where the rock goes on.
+fn overshoot(place: Vec2) -> F32 {
+  ((place - grid_size / 2).map(F32.abs) - grid_size / 2).map(beyond => max(beyond, 0)).length()
 }

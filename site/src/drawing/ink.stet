@@ -2,27 +2,28 @@
 // so a lone arc is a dull ember and a wall that many perches agree on burns gold.
 import gpu
 import graphics as g
-import shading { Camera2d, Quad, Rgb, Rgba, Vec2, exp, rgb, rgba, smoothstep, transparent, vec2 }
+import shading { Quad, Rgb, Rgba, Vec2, exp, rgb, rgba, smoothstep, transparent, vec2 }
 import ../chart { Arc }
+import ./stage { Stage }
 
 const ember = rgb(0.55, 0.14, 0.025)
 const gold = rgb(1.35, 0.78, 0.22)
 const ghost = rgb(0.36, 0.1, 0.75)
-const open_air = rgb(0.006, 0.016, 0.03)
+const open_air = rgb(0.001, 0.009, 0.028)
 
 // An arc shades the rock behind it for this many cells.
 const shading_depth: F32 = 7
 
 // The texture has walls' ink in red, ghosts' in green, and the flash of new arcs in blue.
-pub fn pile_up(edit frame: g.Frame, arcs: [Arc], view: Camera2d, time: F32) -> g.Texture {
-  line_width = max(0.24, view.size.y / F32(frame.height) * 0.8)
+pub fn pile_up(edit frame: g.Frame, arcs: [Arc], stage: Stage) -> g.Texture {
+  line_width = max(0.24, stage.pixel_size * 0.8)
   frame.render_to_texture(frame.width, frame.height, transparent, (edit pass) => {
-    pass.camera = view
+    pass.camera = stage.view
     pass.draw_quads(
       gpu.Buffer.of(arcs),
       :sum,
       arc => quad(arc),
-      (pixel, arc) => ink_at(arc, pixel.position_2d(), line_width, time - arc.painted_at),
+      (pixel, arc) => ink_at(arc, pixel.position_2d(), line_width, stage.time - arc.painted_at),
     )
   })
 }
@@ -52,7 +53,7 @@ fn ink_at(arc: Arc, place: Vec2, line_width: F32, age: F32) -> Rgba {
       0,
     )
   } else {
-    rgba((line + shade * 0.12) * arc.strength, 0, flash, 0)
+    rgba((line + shade * 0.06) * arc.strength, 0, flash, 0)
   }
 }
 

@@ -2,11 +2,15 @@
 import browser
 import gpu
 import graphics as g
-import shading { Camera2d, Rgb, Vec2, black, direction, exp, noise, rgb, transparent, vec2 }
+import shading { Camera2d, Rgb, Vec2, black, exp, noise, rgb, transparent }
 import ../world { World }
+import ./daylight { Daylight }
 import ./fields { Fields }
+import ./glow
 import ./ink
+import ./nest
 import ./ripples
+import ./stage { Stage }
 import ./swiftlet
 
 // What stays on the GPU from frame to frame, for one cave.
@@ -18,32 +22,39 @@ pub fn Picture.new(world: World) -> Picture {
 
 pub fn Picture.draw(self, canvas: HTMLCanvasElement, world: World, view: Camera2d) {
   var frame = g.Frame.new(canvas)
+  stage = Stage { view, pixel_size: view.size.y / F32(frame.height), time: world.time() }
   fields = Fields(edit frame, world, @depths)
-  pixel_size = view.size.y / F32(frame.height)
-  inks = ink.pile_up(edit frame, world.chart.arcs, view, world.time())
+  inks = ink.pile_up(edit frame, world.chart.arcs, stage)
   scene = frame.render_to_texture(frame.width, frame.height, transparent, (edit pass) => {
     pass.camera = view
-    pass.fill(pixel => {
-      here = fields.at(pixel.position_2d())
-      darkness(pixel.position_2d())
-        + ink.color(inks.sample(pixel.uv), here.clearness)
-        + ripples.glow(here)
-    })
-
-    pass.draw_quads(
-      gpu.Buffer.of([world.bird]),
-      :premultiplied,
-      bird => swiftlet.quad(bird),
-      (pixel, bird) => swiftlet.color_at(bird, pixel.position_2d(), pixel_size),
-    )
+    draw_cave(edit pass, world, fields, inks, stage)
+    nest.draw(edit pass, world, stage)
+    swiftlet.draw(edit pass, world.bird, stage)
   })
 
-  glow = blur(edit frame, scene)
+  haze = glow.blur(edit frame, scene)
   frame.render_to_screen(black, (edit pass) => pass.fill(pixel => {
-    light = scene.sample(pixel.uv).rgb() + glow.sample(pixel.uv).rgb() * 0.35
+    light = scene.sample(pixel.uv).rgb() + haze.sample(pixel.uv).rgb() * 0.22
     vignette = 1.15 - (pixel.uv - 0.5).length_squared()
     (light * vignette).map(amount => 1 - exp(-amount * 1.2))
   }))
+}
+
+fn draw_cave(edit pass: g.RenderPass, world: World, fields: Fields, inks: g.Texture, stage: Stage) {
+  daylight = Daylight {
+    source: world.nest(),
+    reach: world.daylight(),
+    geode: world.layout.sealed_chamber,
+  }
+
+  pass.fill(pixel => {
+    place = pixel.position_2d()
+    here = fields.at(place)
+    darkness(place)
+      + daylight.on(fields, place, stage)
+      + ink.color(inks.sample(pixel.uv), here.clearness)
+      + ripples.glow(here)
+  })
 }
 
 // The dark is faintly mottled, so that there's something to see the bird's motion against. It's the
@@ -51,43 +62,4 @@ pub fn Picture.draw(self, canvas: HTMLCanvasElement, world: World, view: Camera2
 fn darkness(place: Vec2) -> Rgb {
   mottle = noise(place / 37) * 0.6 + noise(place / 11) * 0.3 + noise(place / 3) * 0.1
   rgb(0.0016, 0.0022, 0.0052) * (0.4 + mottle * 1.3)
-}
-
-const blur_height = 180
-
-// Shrinks the scene, and then blurs it across and down.
-fn blur(edit frame: g.Frame, scene: g.Texture) -> g.Texture {
-  width = (blur_height * frame.width / frame.height).clamp(1, 1024)
-  texel = vec2(1 / F32(width), 1 / F32(blur_height))
-  small = frame.render_to_texture(
-    width,
-    blur_height,
-    transparent,
-    (edit pass) => pass.fill(pixel => {
-      var sum = black
-      for k in 0..6 {
-        sum += scene.sample(pixel.uv + direction(F32(k) * 1.047) * texel * 0.5).rgb()
-      }
-
-      sum / 6
-    }),
-  )
-
-  smear(edit frame, smear(edit frame, small, texel * vec2(1, 0)), texel * vec2(0, 1))
-}
-
-fn smear(edit frame: g.Frame, source: g.Texture, stride: Vec2) -> g.Texture {
-  frame.render_to_texture(
-    source.width,
-    source.height,
-    transparent,
-    (edit pass) => pass.fill(pixel => {
-      var sum = black
-      for k in -6..=6 {
-        sum += source.sample(pixel.uv + stride * (F32(k) * 1.5)).rgb() * exp(F32(k * k) / -14)
-      }
-
-      sum / 6.6
-    }),
-  )
 }

@@ -15,6 +15,6 @@ pub fn glow(here: Sample) -> Rgb {
 // An echo has a fiftieth of a click's pressure, so this lifts weak ripples and tames strong ones.
 // The faintest are left dark, or the cave would never stop shimmering.
 fn brightness(pressure: F32) -> F32 {
-  level = max(pressure, 0) * 26
-  level * level / (0.4 + level * (1 + level * 0.3))
+  level = max(pressure, 0) * 38
+  level * level / (0.4 + level * (1 + level * 0.22))
 }

@@ -1,14 +1,24 @@
 // The bird, seen from above: a slim body, a forked tail, and wings like a scythe's blade.
+import gpu
+import graphics as g
 import shading { Quad, Rgba, Vec2, exp, mix, rgb, saturate, smoothstep, vec2 }
 import ../bird { Bird }
+import ./stage { Stage }
 
 // Half of its wingspan, in cells.
 const reach: F32 = 5.6
 
-pub fn quad(bird: Bird) -> Quad { Quad.square(bird.place, reach * 2.5) }
+pub fn draw(edit pass: g.RenderPass, swiftlet: Bird, stage: Stage) {
+  pass.draw_quads(
+    gpu.Buffer.of([swiftlet]),
+    :premultiplied,
+    bird => Quad.square(bird.place, reach * 2.5),
+    (pixel, bird) => color_at(bird, pixel.position_2d(), stage.pixel_size),
+  )
+}
 
 // The color is premultiplied, so that the glow around the bird adds to what's behind it.
-pub fn color_at(bird: Bird, place: Vec2, pixel_size: F32) -> Rgba {
+fn color_at(bird: Bird, place: Vec2, pixel_size: F32) -> Rgba {
   offset = (place - bird.place) / reach
 
   // x runs toward the beak, and y out along either wing.
@@ -22,7 +32,7 @@ pub fn color_at(bird: Bird, place: Vec2, pixel_size: F32) -> Rgba {
   // A dark outline keeps it distinct from the ripple that it has just made.
   shadow = smoothstep(0.16, 0.0, min(body, wing)) * 0.8
   halo =
-    rgb(0.05, 0.045, 0.04) * (exp(-offset.length() * 1.6) * smoothstep(2.5, 1.5, offset.length()))
+    rgb(0.02, 0.02, 0.025) * (exp(-offset.length() * 1.6) * smoothstep(2.5, 1.5, offset.length()))
   (halo * (1 - shadow)).mix(plumage, cover).with_alpha(max(cover, shadow))
 }
 
