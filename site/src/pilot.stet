@@ -35,15 +35,17 @@ fn nearest(place: Vec2) -> Waypoint {
 // ## Learning
 
 // A wall needs a wide berth, and there's probably more rock behind it. Only an arc's middle is
-// trusted, since its ends often reach across the mouth of a tunnel.
+// trusted, since its ends often reach across the mouth of a tunnel. From far off, the two sides of
+// a mouth can even sound like one wall between them.
 pub fn Pilot.heed(edit self, arc: Arc) {
   if arc.is_ghost { return }
+  trust = arc.strength * smoothstep(50, 8, arc.radius)
   for waypoint, edit belief in @beliefs {
     offset = place_of(waypoint) - arc.middle()
     (behind, aside) = (offset.dot(arc.direction), offset.cross(arc.direction).abs())
     if aside > 10 { continue }
     share = smoothstep(-9, -2, behind) * smoothstep(18, 8, behind) * smoothstep(10, 3, aside)
-    belief.suspicion = min(belief.suspicion + share * arc.strength, 1)
+    belief.suspicion = min(belief.suspicion + share * trust, 1)
   }
 }
 
@@ -99,5 +101,5 @@ const moves: List<(Int, Int)> = [
 fn Pilot.toll(self, chart: Chart, waypoint: Waypoint) -> F32 {
   clearness = chart.clearness[grid.cell_at(place_of(waypoint))]
   belief = @beliefs[waypoint]
-  2 - clearness + belief.suspicion * 120 * (1 - clearness * 0.7) + belief.bruises * 150
+  2 - clearness + belief.suspicion * 90 * (1 - clearness * 0.7) + belief.bruises * 150
 }

@@ -6,6 +6,7 @@ import ./carving { Layout }
 import ./chart { Arc, Chart }
 import ./ear { Ear }
 import ./grid
+import ./moths { Moths }
 import ./pilot { Pilot }
 import ./survey
 
@@ -26,6 +27,7 @@ pub type World {
   pub readonly air: Air,
   pub readonly bird: Bird,
   pub readonly ear: Ear,
+  pub readonly moths: Moths,
   pub readonly chart: Chart = Chart(),
   pub readonly goal: Vec2,
   pub readonly clicks: Int = 0,
@@ -37,7 +39,15 @@ pub type World {
 
 pub fn World.new(take layout: Layout) -> World {
   bird = Bird(layout.start)
-  var world = World { air: Air(layout.cave), ear: Ear(bird.place), goal: bird.place, bird, layout }
+  var world = World {
+    air: Air(layout.cave),
+    ear: Ear(bird.place),
+    moths: Moths(layout),
+    goal: bird.place,
+    bird,
+    layout,
+  }
+
   world.click()
   world
 }
@@ -66,6 +76,7 @@ pub fn World.click(edit self) {
 pub fn World.step(edit self) {
   @steps += 1
   @fly()
+  @moths.step(@air, @bird.place, @time(), step_seconds)
   @notice_nest()
   if @is_ready_to_click() { @click() }
   for _ in 0..ticks_per_step { @tick_and_listen() }
@@ -75,7 +86,7 @@ fn World.fly(edit self) {
   // It waits for its first echoes before it sets off.
   is_searching = not @is_guided and @clicks > 1 and @homecoming is none
   if is_searching and @steps % steps_between_plans == 0 {
-    @goal = @pilot.steer(@chart, @bird.place, @nest())
+    @goal = @pilot.steer(@chart, @bird.place, @moths.quarry(@bird.place) else @nest())
   }
 
   if @bird.fly(@air.cave, @goal, step_seconds) is some(toward_rock) {

@@ -8,6 +8,7 @@ import ./daylight { Daylight }
 import ./fields { Fields }
 import ./glow
 import ./ink
+import ./moth_lights
 import ./nest
 import ./ripples
 import ./stage { Stage }
@@ -29,6 +30,7 @@ pub fn Picture.draw(self, canvas: HTMLCanvasElement, world: World, view: Camera2
     pass.camera = view
     draw_cave(edit pass, world, fields, inks, stage)
     nest.draw(edit pass, world, stage)
+    moth_lights.draw(edit pass, world.moths, world.daylight() > 300, stage)
     swiftlet.draw(edit pass, world.bird, stage)
   })
 

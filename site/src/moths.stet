@@ -1,0 +1,76 @@
+// Moths for the chicks. They flutter unseen in the chambers until a ripple shakes them, and follow
+// the bird once it has caught them.
+import random
+import shading { Vec2, direction, saturate }
+import ./air { Air }
+import ./carving { Layout }
+import ./grid
+
+const moths_per_chamber = 2
+
+// A moth stays within this many cells of its haunt.
+const flutter: F32 = 5
+const catching_distance: F32 = 5.5
+
+// A ripple with this much pressure lights a moth fully.
+const startling_pressure: F32 = F32(air.click_pressure) / 22
+
+// `glow` goes from 0.0 to 1.0. A moth `is_noticed` once it has glowed brightly.
+pub data Moth { haunt: Vec2, place: Vec2, phase: F32, glow: F32 = 0, is_noticed: Bool = false }
+
+// `caught` is in the order in which they trail behind the bird.
+pub type Moths { pub readonly free: List<Moth>, pub readonly caught: List<Moth> = [] }
+
+// Each haunt is well clear of the rock, so the bird can get to it.
+pub fn Moths.new(layout: Layout) -> Moths {
+  var rng = random.new(layout.nest), free = List<Moth>()
+  for middle in layout.chambers {
+    haunts = grid.cells_around(middle, 38).filter(cell => is_good_haunt(layout, cell))
+    for cell in rng.sample(haunts, min(moths_per_chamber, haunts.size)) {
+      haunt = grid.middle_of(cell)
+      free.push(Moth { haunt, place: haunt, phase: F32(rng.float()) * 100 })
+    }
+  }
+
+  Moths { free }
+}
+
+fn is_good_haunt(layout: Layout, cell: grid.Cell) -> Bool {
+  is_out_of_the_way = [layout.start, layout.nest].all(
+    other => (grid.middle_of(other) - grid.middle_of(cell)).length() > 18
+  )
+  is_out_of_the_way and -16 < layout.depths[cell] < -flutter - 5
+}
+
+pub fn Moths.count(self) -> Int { @free.size + @caught.size }
+
+pub fn Moths.step(edit self, around: Air, bird: Vec2, time: F32, seconds: F32) {
+  // A moth is either free or caught, and none is ever lost.
+  claim @count() == old @count()
+
+  for edit moth in @free { moth.flutter_in(around, time, seconds) }
+  if @free.find_where(moth => (moth.place - bird).length() < catching_distance) is some(k) {
+    @caught.push(Moth { ..@free.remove(k), glow: 1 })
+  }
+
+  var leader = bird, gap: F32 = 6
+  for edit moth in @caught {
+    slack = leader - moth.place
+    moth.place += slack.normalize_or_zero() * (max(slack.length() - gap, 0) * seconds * 9)
+    moth.glow = max(moth.glow - seconds * 1.3, 0)
+    (leader, gap) = (moth.place, 1.2)
+  }
+}
+
+fn Moth.flutter_in(edit self, around: Air, time: F32, seconds: F32) {
+  beat = time + @phase
+  @place = @haunt + (direction(beat * 0.7) * 0.65 + direction(beat * -2.3) * 0.35) * flutter
+  shaken = F32(around.pressure(grid.cell_at(@place)).abs()) / startling_pressure
+  @glow = max(@glow - seconds * 0.3, saturate(shaken).powi(2))
+  if @glow > 0.6 { @is_noticed = true }
+}
+
+// Where the nearest moth that has been noticed is now.
+pub fn Moths.quarry(self, bird: Vec2) -> Vec2? {
+  @free.filter(moth => moth.is_noticed).min_by(moth => (moth.haunt - bird).length())?.place
+}

@@ -1,0 +1,41 @@
+import shading { vec2 }
+import ./test_caves { Box, cave_of, cell, hall }
+
+fn moth_at(x: F32, y: F32) -> Moth { Moth { haunt: vec2(x, y), place: vec2(x, y), phase: 0 } }
+
+test "a ripple lights a moth that it reaches, but not one that's behind rock" {
+  var around = Air(cave_of([Box { ..hall, right: 140 }, Box { ..hall, left: 143 }]))
+  var moths = Moths { free: [moth_at(100, 130), moth_at(152, 130)] }
+  expect moths.quarry(vec2(130, 130)) is none
+
+  around.click(cell(130, 130))
+  for _ in 0..60 {
+    around.tick()
+    moths.step(around, vec2(130, 130), 0, 1.0 / 120.0)
+  }
+
+  expect moths.free[0].glow > 0.8 and moths.free[1].glow == 0
+  expect moths.quarry(vec2(130, 130)) == moths.free[0].place
+}
+
+test "a moth that the bird comes near is caught, and follows it" {
+  around = Air(cave_of([hall]))
+  var moths = Moths { free: [moth_at(100, 130), moth_at(180, 130)] }
+  for k in 0..200 {
+    moths.step(around, vec2(90 + F32(k) / 4, 130), 0, 1.0 / 60.0)
+  }
+
+  expect moths.free.size == 1 and moths.caught.size == 1
+  expect 128 < moths.caught[0].place.x < 136
+}
+
+test "every moth flutters in air that the bird can fly to" {
+  layout = carving.carve(each(1..=8))
+  flights = carving.distances_from(layout.start, at => layout.cave.has_room(at))
+  moths = Moths(layout)
+  expect moths.count() == 14
+  for moth in moths.free {
+    expect flights[grid.cell_at(moth.haunt)] is not none
+    expect grid.cells_around(moth.haunt, flutter).all(at => layout.cave.is_open(at))
+  }
+}
