@@ -42,8 +42,9 @@ pub fn carve(seed: Int) -> Layout {
 }
 
 fn attempt(edit rng: Rng) -> Layout? {
-  // Without a corner's plot, the others are still all joined to each other.
-  sealed = rng.choice([columns - 1, columns * (rows - 1), columns * rows - 1]) else never
+  // The bird starts in one corner, and another is sealed, which leaves the rest side by side.
+  [first, sealed] =
+    rng.sample([0, columns - 1, columns * (rows - 1), columns * rows - 1], 2) else never
   var chambers = List<Capsule>()
   for k in 0..columns * rows { chambers.push(chamber(edit rng, k, is_small: k == sealed)) }
   tunnels = dig_tunnels(edit rng, chambers, sealed)
@@ -51,9 +52,9 @@ fn attempt(edit rng: Rng) -> Layout? {
   depths = sculpt(chambers + tunnels, pillars, grain: direction(between(edit rng, 0, 6)) * 500)
   cave = Cave(cell => depths[cell] < 0)
 
+  start = grid.cell_at(chambers[first].middle())
   sealed_chamber = chambers.remove(sealed).middle()
   middles = chambers.map(each => each.middle())
-  start = grid.cell_at(middles[0])
   if not cave.has_room(start) { return none }
   flights = distances_from(start, cell => cave.has_room(cell))
   if middles.any(middle => flights[grid.cell_at(middle)] is none) { return none }

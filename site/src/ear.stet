@@ -41,7 +41,7 @@ pub data Reading { place: Vec2, powers: List<Int>, pressure: Int }
 
 // The record of one click, which was made at `origin`.
 pub type Ear {
-  origin: Vec2,
+  pub readonly origin: Vec2,
   pub readonly readings: List<Reading> = [],
   pub readonly echoes: List<Echo> = [],
 }

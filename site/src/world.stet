@@ -10,11 +10,15 @@ import ./moths { Moths }
 import ./pilot { Pilot }
 import ./survey
 
-pub const step_seconds: F32 = 1.0 / 60.0
-const ticks_per_step = 2
+// The air takes one tick in each step.
+pub const steps_per_second = 120
+pub const step_seconds: F32 = 1.0 / steps_per_second
 
 // The pilot thinks again after this many steps.
-const steps_between_plans = 20
+const steps_between_plans = 40
+
+// The bird can't click again for this many steps.
+const steps_to_draw_breath = 40
 
 // The bird is home once it comes this near to its nest.
 const nest_radius: F32 = 9
@@ -67,7 +71,12 @@ pub fn World.send_to(edit self, goal: Vec2) { (@goal, @is_guided) = (goal, true)
 // Leaves the bird to find its own way.
 pub fn World.let_go(edit self) { @is_guided = false }
 
-pub fn World.click(edit self) {
+// Clicking before the last echoes are in is allowed, though they're then taken for the new click's.
+pub fn World.ask_for_click(edit self) {
+  if @ear.readings.size >= steps_to_draw_breath { @click() }
+}
+
+fn World.click(edit self) {
   @air.click(@bird.perch)
   @ear = Ear(grid.middle_of(@bird.perch))
   @clicks += 1
@@ -79,7 +88,7 @@ pub fn World.step(edit self) {
   @moths.step(@air, @bird.place, @time(), step_seconds)
   @notice_nest()
   if @is_ready_to_click() { @click() }
-  for _ in 0..ticks_per_step { @tick_and_listen() }
+  @tick_and_listen()
 }
 
 fn World.fly(edit self) {
@@ -101,10 +110,11 @@ fn World.notice_nest(edit self) {
   @goal = @nest() + (@bird.place - @nest()) * 0.8
 }
 
-// It clicks again as soon as the last echoes are in, unless it's resting at home.
+// It clicks again once the last echoes are in, if it has somewhere new to click from. Daylight
+// makes that needless.
 fn World.is_ready_to_click(self) -> Bool {
-  not @ear.is_listening()
-    and (@homecoming is none or (@bird.place - @nest()).length() > nest_radius * 2)
+  has_moved = (@bird.place - @ear.origin).length() > 3
+  not @ear.is_listening() and (has_moved or not @is_guided) and @homecoming is none
 }
 
 // This is the only way that anything gets onto the map.

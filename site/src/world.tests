@@ -1,7 +1,7 @@
 import ./test_caves { cave_of, cell, hall, layout_of }
 
 fn run_for(edit world: World, seconds: Int) {
-  for _ in 0..seconds * 60 { world.step() }
+  for _ in 0..seconds * steps_per_second { world.step() }
 }
 
 test "the bird flies where it's sent, and clicks on the way" {
@@ -31,4 +31,14 @@ test "at its nest, the bird stops clicking and daylight spreads" {
   clicks = world.clicks
   run_for(edit world, 3)
   expect world.homecoming is not none and world.clicks == clicks and world.daylight() > 400
+}
+
+test "a guided bird that's staying put clicks only when it's asked to, and not twice at once" {
+  var world = World(layout_of(cave_of([hall])))
+  world.send_to(world.bird.place)
+  run_for(edit world, 3)
+  expect world.clicks == 1
+  world.ask_for_click()
+  world.ask_for_click()
+  expect world.clicks == 2
 }

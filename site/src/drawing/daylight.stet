@@ -1,4 +1,4 @@
-// The cave as it really is, which is only seen once light has spread from the nest.
+// The cave as it really is, which is only seen once light has spread from the nest, or by the lamp.
 import shading {
   Rgb, Vec2, black, direction, exp, floor, fract, noise, random, rgb, round, saturate, smoothstep,
   vec2,
@@ -11,11 +11,12 @@ const deep_rock = rgb(0.003, 0.003, 0.009)
 const cave_floor = rgb(0.0005, 0.006, 0.011)
 const crystal = rgb(0.1, 0.85, 0.55)
 
-// The light has spread `reach` cells from `source`. `geode` is the middle of the sealed chamber.
-pub data Daylight { source: Vec2, reach: F32, geode: Vec2 }
+// The light has spread `reach` cells from `source`, and the `lamp` lights everything, from 0.0 to
+// 1.0. `geode` is the middle of the sealed chamber.
+pub data Daylight { source: Vec2, reach: F32, lamp: F32, geode: Vec2 }
 
 pub fn Daylight.on(self, fields: Fields, place: Vec2, stage: Stage) -> Rgb {
-  lit = smoothstep(0, 60, @reach - (place - @source).length())
+  lit = max(smoothstep(0, 60, @reach - (place - @source).length()), @lamp)
   if lit == 0 { return black }
 
   depth = fields.at(place).depth

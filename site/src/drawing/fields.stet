@@ -15,8 +15,9 @@ pub data Sample { pressure: F32, depth: F32, clearness: F32 }
 
 pub type Fields { texture: g.Texture }
 
-pub fn Fields.new(edit frame: g.Frame, world: World, depths: gpu.Buffer<F32>) -> Fields {
+pub fn Fields.new(edit frame: g.Frame, world: World) -> Fields {
   amounts = gpu.Buffer.of(world.air.amounts)
+  depths = gpu.Buffer.of(world.layout.depths)
   clearness = gpu.Buffer.of(world.chart.clearness)
   texture = frame.render_to_texture(grid.width, grid.height, transparent, (edit pass) => {
     pass.fill_with_alpha(:replace, pixel => {

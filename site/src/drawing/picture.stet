@@ -1,9 +1,8 @@
 // Draws a world: the scene from back to front, then the glow around whatever is bright in it.
 import browser
-import gpu
 import graphics as g
-import shading { Camera2d, Rgb, Vec2, black, exp, noise, rgb, transparent }
-import ../world { World }
+import shading { Rgb, Vec2, black, exp, noise, rgb, transparent }
+import ../game { Game }
 import ./daylight { Daylight }
 import ./fields { Fields }
 import ./glow
@@ -14,23 +13,18 @@ import ./ripples
 import ./stage { Stage }
 import ./swiftlet
 
-// What stays on the GPU from frame to frame, for one cave.
-pub type Picture { depths: gpu.Buffer<F32> }
-
-pub fn Picture.new(world: World) -> Picture {
-  Picture { depths: gpu.Buffer.of(world.layout.depths) }
-}
-
-pub fn Picture.draw(self, canvas: HTMLCanvasElement, world: World, view: Camera2d) {
+pub fn draw(canvas: HTMLCanvasElement, game: Game) {
   var frame = g.Frame.new(canvas)
+  world = game.world
+  view = game.view()
   stage = Stage { view, pixel_size: view.size.y / F32(frame.height), time: world.time() }
-  fields = Fields(edit frame, world, @depths)
+  fields = Fields(edit frame, world)
   inks = ink.pile_up(edit frame, world.chart.arcs, stage)
   scene = frame.render_to_texture(frame.width, frame.height, transparent, (edit pass) => {
     pass.camera = view
-    draw_cave(edit pass, world, fields, inks, stage)
+    draw_cave(edit pass, game, fields, inks, stage)
     nest.draw(edit pass, world, stage)
-    moth_lights.draw(edit pass, world.moths, world.daylight() > 300, stage)
+    moth_lights.draw(edit pass, world.moths, game.lamp > 0.5 or world.daylight() > 300, stage)
     swiftlet.draw(edit pass, world.bird, stage)
   })
 
@@ -42,11 +36,12 @@ pub fn Picture.draw(self, canvas: HTMLCanvasElement, world: World, view: Camera2
   }))
 }
 
-fn draw_cave(edit pass: g.RenderPass, world: World, fields: Fields, inks: g.Texture, stage: Stage) {
+fn draw_cave(edit pass: g.RenderPass, game: Game, fields: Fields, inks: g.Texture, stage: Stage) {
   daylight = Daylight {
-    source: world.nest(),
-    reach: world.daylight(),
-    geode: world.layout.sealed_chamber,
+    source: game.world.nest(),
+    reach: game.world.daylight(),
+    lamp: game.lamp,
+    geode: game.world.layout.sealed_chamber,
   }
 
   pass.fill(pixel => {

@@ -1,0 +1,77 @@
+// What the player is doing with the pointer and the keys. Handlers note it here, and each frame
+// passes it on to the game.
+import shading { Vec2, vec2 }
+import ./game { Game, Settings }
+
+pub type Action = click | fly_itself | whole_cave | show_rock | slow_motion | next_cave
+
+pub var settings = Settings {}
+
+// Where the pointer is, from (0, 0) to (1, 1) across the window. It's kept until a frame has seen
+// it, since a quick tap can begin and end between two frames.
+var pointer: Vec2? = none
+var is_pressed = false
+var held_keys = Set<Text>()
+var wants_click = false
+var wants_next_cave = false
+
+pub fn run(action: Action) {
+  match action {
+    :click => @wants_click = true
+    :fly_itself => @settings.flies_itself = not @settings.flies_itself
+    :whole_cave => @settings.shows_whole_cave = not @settings.shows_whole_cave
+    :show_rock => @settings.shows_rock = not @settings.shows_rock
+    :slow_motion => @settings.is_slow = not @settings.is_slow
+    :next_cave => @wants_next_cave = true
+  }
+}
+
+pub fn press(event: PointerEvent) {
+  if event.button != 0 { return }
+  (@is_pressed, @wants_click) = (true, true)
+  @settings.flies_itself = false
+  drag(event)
+}
+
+pub fn drag(event: PointerEvent) {
+  if not @is_pressed { return }
+  @pointer = vec2(F32(event.x / max(event.width, 1.0)), F32(event.y / max(event.height, 1.0)))
+}
+
+pub fn release() { @is_pressed = false }
+
+table direction_of(key: Str) -> Vec2? {
+  "ArrowLeft"  => vec2(-1, 0)
+  "ArrowRight" => vec2(1, 0)
+  "ArrowUp"    => vec2(0, -1)
+  "ArrowDown"  => vec2(0, 1)
+  else         => none
+}
+
+pub fn key_down(event: KeyEvent) {
+  if direction_of(event.key) is none or event.alt or event.meta { return }
+  event.prevent_default()
+  @held_keys.add(event.key)
+  @settings.flies_itself = false
+}
+
+pub fn key_up(event: KeyEvent) { _ = @held_keys.swap_remove(event.key) }
+
+// A key that's let go in another window is never reported.
+task release_keys {
+  loop {
+    await Window.wait_for(["blur"])
+    @held_keys = Set()
+  }
+}
+
+pub fn pass_on(edit game: Game) {
+  if replace(edit @wants_next_cave, false) { game.next_cave() }
+  if replace(edit @wants_click, false) { game.click() }
+  if @pointer is some(at) { game.point(at) }
+  if not @is_pressed { @pointer = none }
+
+  var push = Vec2.zero()
+  for key in @held_keys { push += direction_of(key) else Vec2.zero() }
+  if not @held_keys.is_empty() { game.push(push) }
+}

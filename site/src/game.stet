@@ -1,0 +1,67 @@
+// One cave after another, with the camera and what the player has chosen.
+import shading { Camera2d, Vec2, saturate }
+import ./camera { Camera }
+import ./carving
+import ./world { World, step_seconds }
+
+// A bird that's flying by itself rests this long at its nest, and then starts on the next cave.
+const resting_seconds: F32 = 12
+
+// A hidden tab gets no frames, and a slow machine few, so no frame makes up for more than this.
+const longest_frame: F32 = 0.07
+
+pub data Settings {
+  flies_itself: Bool = true,
+  shows_whole_cave: Bool = false,
+  shows_rock: Bool = false,
+  is_slow: Bool = false,
+}
+
+// Caves are numbered from 1. `lamp` goes to 1.0 while the rock is shown. `unspent` is the time that
+// the world has yet to be stepped through.
+pub type Game {
+  pub readonly number: Int,
+  pub readonly world: World,
+  pub readonly lamp: F32 = 0,
+  camera: Camera,
+  aspect: F32 = 1.6,
+  unspent: F32 = step_seconds / 4,
+}
+
+pub fn Game.new(number: Int) -> Game {
+  world = World(carving.carve(number))
+  Game { number, camera: Camera(world.bird.place), world }
+}
+
+// `aspect` is the window's width over its height.
+pub fn Game.resize(edit self, aspect: F32) { @aspect = aspect }
+
+pub fn Game.view(self) -> Camera2d { @camera.view(@aspect) }
+
+// `at` runs from (0, 0) to (1, 1) across the window.
+pub fn Game.point(edit self, at: Vec2) { @world.send_to(@view().top_left + @view().size * at) }
+
+// The bird goes on a little way after it was last pushed.
+pub fn Game.push(edit self, direction: Vec2) {
+  @world.send_to(@world.bird.place + direction.normalize_or_zero() * 9)
+}
+
+pub fn Game.click(edit self) { @world.ask_for_click() }
+
+pub fn Game.next_cave(edit self) { self = Game { ..Game(@number + 1), aspect: @aspect } }
+
+pub fn Game.advance(edit self, frame_seconds: F32, settings: Settings) {
+  seconds = min(frame_seconds, longest_frame)
+  if settings.flies_itself { @world.let_go() } else { @world.send_to(@world.goal) }
+  @unspent += if settings.is_slow { seconds / 4 } else { seconds }
+  while @unspent >= step_seconds {
+    @world.step()
+    @unspent -= step_seconds
+  }
+
+  @camera.follow(@world.bird.place, settings.shows_whole_cave or @world.daylight() > 150, seconds)
+  @lamp = saturate(@lamp + (if settings.shows_rock { seconds } else { -seconds }) * 3)
+  if settings.flies_itself and @world.homecoming is some(homecoming) {
+    if @world.time() > homecoming.time + resting_seconds { @next_cave() }
+  }
+}
