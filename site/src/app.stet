@@ -2,12 +2,18 @@
 import browser
 import gpu
 import graphics
+import widgets/shortcuts
+import widgets/tooltips
 import ./controls
 import ./drawing/picture
 import ./game { Game }
+import ./hud
+import ./report { Recording, Report }
 
 var screen: HTMLCanvasElement? = none
 var has_gpu: Bool? = none
+var progress: Report? = none
+var recording = Recording {}
 
 // A browser may take its GPU away, as after a long sleep, and then have none for a while.
 task find_gpu {
@@ -37,11 +43,19 @@ task play {
     controls.pass_on(edit game)
     game.advance(seconds, controls.settings)
     picture.draw(canvas, game)
+    (@progress, @recording) = (Report.of(game), Recording.of(game.world.ear))
   }
 }
 
 view Page() {
-  <main on.keydown={controls.key_down(event)} on.keyup={controls.key_up(event)}>
+  var listener = shortcuts.Listener()
+
+  fn key_down(event: KeyEvent) {
+    controls.key_down(event)
+    if @listener.press(event, hud.commands) is some(action) { controls.run(action) }
+  }
+
+  <main class="dark" on.keydown={key_down(event)} on.keyup={controls.key_up(event)}>
     <canvas
       role="img"
       aria-label="A swiftlet in a dark cave. Its clicks spread as glowing ripples, and their echoes paint a map."
@@ -51,6 +65,15 @@ view Page() {
       on.pointerup={controls.release()}
       on.pointercancel={controls.release()}
     ></canvas>
-    if @has_gpu == false { <p>"This page needs WebGPU."</p> }
+    if @has_gpu == false {
+      <p class="caption">"This page needs WebGPU."</p>
+    } else if @progress is some(progress) {
+      <hud.Heading report={progress}/>
+      <hud.Toolbar/>
+      <hud.Trace recording={@recording}/>
+      <hud.Caption report={progress}/>
+    }
+    if controls.shows_help { <hud.Help/> }
+    <tooltips.Tooltips/>
   </main>
 }

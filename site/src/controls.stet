@@ -3,9 +3,10 @@
 import shading { Vec2, vec2 }
 import ./game { Game, Settings }
 
-pub type Action = click | fly_itself | whole_cave | show_rock | slow_motion | next_cave
+pub type Action = click | fly_itself | whole_cave | show_rock | slow_motion | next_cave | help
 
 pub var settings = Settings {}
+pub var shows_help = false
 
 // Where the pointer is, from (0, 0) to (1, 1) across the window. It's kept until a frame has seen
 // it, since a quick tap can begin and end between two frames.
@@ -23,6 +24,7 @@ pub fn run(action: Action) {
     :show_rock => @settings.shows_rock = not @settings.shows_rock
     :slow_motion => @settings.is_slow = not @settings.is_slow
     :next_cave => @wants_next_cave = true
+    :help => (@shows_help, @held_keys) = (not @shows_help, Set())
   }
 }
 

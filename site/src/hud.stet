@@ -1,0 +1,133 @@
+// The words and buttons that lie over the picture.
+import icons { Icon }
+import widgets/dialog
+import widgets/shortcuts { Command }
+import ./controls { Action }
+import ./ear { listening_ticks }
+import ./report { Recording, Report }
+
+pub const commands: List<Command<Action>> = [
+  Command { id: :click, label: "Click", keys: "space" },
+  Command { id: :fly_itself, label: "Let it fly", keys: "f" },
+  Command { id: :whole_cave, label: "Whole cave", keys: "m" },
+  Command { id: :slow_motion, label: "Slow motion", keys: "s" },
+  Command { id: :show_rock, label: "Show the rock", keys: "r" },
+  Command { id: :next_cave, label: "Next cave", keys: "n" },
+  Command { id: :help, label: "Help", keys: "?" },
+]
+
+pub view Heading(report: Report) {
+  <header>
+    <h1>"A Cave Seen by Clicks"</h1>
+    <ul class="figures">
+      <li>"Cave {report.cave}"</li>
+      <li class="air">{report.clicks.with_noun("click", "clicks")}</li>
+      <li class="wall">{report.arcs.with_noun("arc", "arcs")}</li>
+      <li class="moth">"{report.moths_caught} of {report.moths} moths"</li>
+    </ul>
+  </header>
+}
+
+pub view Toolbar() {
+  <nav aria-label="Controls">
+    <Tool action={:fly_itself} is_on={controls.settings.flies_itself}>
+      <Icon name={icons.bird}/>
+    </Tool>
+    <Tool action={:whole_cave} is_on={controls.settings.shows_whole_cave}>
+      <Icon name={icons.map}/>
+    </Tool>
+    <Tool action={:slow_motion} is_on={controls.settings.is_slow}><Icon name={icons.snail}/></Tool>
+    <Tool action={:show_rock} is_on={controls.settings.shows_rock}>
+      <Icon name={icons.flashlight}/>
+    </Tool>
+    <Tool action={:next_cave}><Icon name={icons.skip_forward}/></Tool>
+    <Tool action={:help}><Icon name={icons.circle_question_mark}/></Tool>
+  </nav>
+}
+
+view Tool(action: Action, children: view(), is_on: Bool? = none) {
+  command = commands.first_where(each => each.id == action) else return
+
+  <button
+    class="ghost icon"
+    aria-label={command.label}
+    aria-pressed={is_on}
+    data-tip={command.label}
+    data-tip-keys={command.keys.upper_ascii()}
+    on.click={controls.run(action)}
+  >
+    children()
+  </button>
+}
+
+// A later echo is further to the right, as it's further from the bird on the map.
+pub view Trace(recording: Recording) {
+  <figure>
+    <svg viewBox="0 -20 {listening_ticks} 40" preserveAspectRatio="none" aria-hidden="true">
+      for k, mark in recording.marks key k {
+        <line
+          class={if mark.is_ghost { "phantom" } else { "wall" }}
+          x1={mark.tick}
+          x2={mark.tick}
+          y1="-20"
+          y2="20"
+        />
+      }
+      <polyline class="air" points={points_of(recording.levels)}/>
+    </svg>
+    <figcaption>
+      <span class="air">"What the bird feels"</span>
+      <span class="wall">"wall"</span>
+      <span class="phantom">"ghost"</span>
+    </figcaption>
+  </figure>
+}
+
+fn points_of(levels: [F32]) -> Text {
+  var points = ""
+  for tick, level in levels { points.add("{tick},{(level * -17).to_fixed(1)} ") }
+  points
+}
+
+pub view Caption(report: Report) {
+  <section class="caption" role="status">
+    if report.homecoming is some(homecoming) {
+      <p>
+        <strong>
+          "Home, with {report.moths_caught.with_noun("moth", "moths")} and {homecoming.percent_charted}% of the walls charted."
+        </strong>
+        " The crystal chamber is sealed. It returned no echo, so the map never showed it."
+      </p>
+      <button class="primary" on.click={controls.run(:next_cave)}>"Fly on"</button>
+    } else if controls.settings.flies_itself {
+      <p>"The swiftlet is feeling its way home. Press anywhere to guide it."</p>
+    } else {
+      <p>"Press where it should fly. Catch moths, and follow the red light to the nest."</p>
+    }
+  </section>
+}
+
+pub view Help() {
+  <dialog.Dialog aria-label="How to play" on.close={controls.run(:help)}>
+    <h2>"Seeing by clicks"</h2>
+    <p>
+      "Each click is a "
+      <span class="air">"ripple of air"</span>
+      ". When one comes back, the bird paints an "
+      <span class="wall">"arc"</span>
+      " at the distance that it must have come from. Arcs from several perches pile up into walls."
+    </p>
+    <p>
+      "A ripple that bounces twice comes back late, and paints a "
+      <span class="phantom">"ghost"</span>
+      " where there may be nothing. Click again too soon, and old echoes are mistaken for new ones."
+    </p>
+    <p>
+      "Press, drag or use the arrow keys to fly. Ripples light up "
+      <span class="moth">"moths"</span>
+      " for the chicks. Reach the nest, and you'll see how true your map was."
+    </p>
+    <shortcuts.Sheet commands={commands}/>
+    <footer><button class="primary" on.click={controls.run(:help)}>"Close"</button></footer>
+  </dialog.Dialog>
+}
