@@ -33,7 +33,7 @@ pub type Air {
   claim stops_at_rock(@cave, @east, 1) and stops_at_rock(@cave, @south, width)
 
 // How far a cell's number is from that of the neighbor that its flow goes to.
-type Stride = Int where 1 <= it <= width
+pub type Stride = Int where 1 <= it <= width
 
 pub spec fn stops_at_rock(cave: Cave, flows: [i32], stride: Int) -> Bool {
   flows.size == cell_count and every cell in 0..cell_count {
@@ -65,6 +65,16 @@ pub fn Air.feel(self, perch: Cell) -> List<Int> {
 
 pub fn Air.tick(edit self) {
   claim identical(@cave, old @cave)
+  claim every cell in 0..cell_count {
+    @east[cell] == pushed(@cave.carries, old @amounts, old @east, 1, cell)
+      and @south[cell] == pushed(@cave.carries, old @amounts, old @south, width, cell)
+  }
+
+  // A cell's air changes by exactly what flows across its four sides.
+  claim every cell in 0..cell_count {
+    @amounts[cell]
+      == (old @amounts)[cell] + net_gain(@east, 1, cell) + net_gain(@south, width, cell)
+  }
 
   push_flows(@cave.carries, @amounts, edit @east, 1)
   push_flows(@cave.carries, @amounts, edit @south, width)
@@ -75,18 +85,32 @@ pub fn Air.tick(edit self) {
 // Each flow speeds up toward the cell that has less air, and loses a little to drag. It never takes
 // more than a quarter of a cell's air, since the cell has four neighbors to give to.
 pub inline fn next_flow(flow: i32, from: i32, to: i32, carry: u8) -> i32 {
-  pushed = (flow + (Int(from) - to) * stiffness / 32) * carry / 256
-  i32(min(max(pushed, -(to / 4)), from / 4))
+  wanted = (flow + (Int(from) - to) * stiffness / 32) * carry / 256
+  i32(min(max(wanted, -(to / 4)), from / 4))
 }
 
 fn push_flows(carries: [u8], amounts: [i32], edit flows: [i32], stride: Stride) {
   proved require carries.size == cell_count and amounts.size == cell_count
   proved require flows.size == cell_count
+  claim every cell in 0..cell_count {
+    flows[cell] == pushed(carries, amounts, old flows, stride, cell)
+  }
 
   for cell in 0..cell_count - width {
     carry = min(carries[cell], carries[cell + stride])
     if carry == rock { continue }
     flows[cell] = next_flow(flows[cell], amounts[cell], amounts[cell + stride], carry)
+  }
+}
+
+// One flow after a tick.
+pub spec fn pushed(carries: [u8], amounts: [i32], flows: [i32], stride: Int, cell: Int) -> i32 {
+  if cell >= cell_count - width { return flows[cell] }
+  carry = min(carries[cell], carries[cell + stride])
+  if carry == rock {
+    flows[cell]
+  } else {
+    next_flow(flows[cell], amounts[cell], amounts[cell + stride], carry)
   }
 }
 
@@ -122,19 +146,39 @@ pub spec fn net_gain(flows: [i32], stride: Int, cell: Int) -> Int {
 // up there spreads as a ripple.
 pub fn Air.click(edit self, perch: Cell) {
   claim identical(@cave, old @cave) and @amounts == old @amounts
+  claim every cell in 0..cell_count {
+    @east[cell] == (old @east)[cell] + tug(@cave, perch, cell, 1)
+      and @south[cell] == (old @south)[cell] + tug(@cave, perch, cell, width)
+  }
 
-  for y in -bird_radius..bird_radius {
-    for x in -bird_radius..bird_radius {
-      cell = perch + y * width + x
-      if not @cave.is_open(cell) { continue }
-      if @cave.is_open(cell + 1) { @east[cell] += pull(x + 1, y) - pull(x, y) }
-      if @cave.is_open(cell + width) { @south[cell] += pull(x, y + 1) - pull(x, y) }
-    }
+  tug_flows(@cave, perch, edit @east, 1)
+  tug_flows(@cave, perch, edit @south, width)
+}
+
+// No cell whose number is further than this from the bird's is tugged.
+const tug_range = (bird_radius + 1) * width
+
+fn tug_flows(cave: Cave, perch: Cell, edit flows: [i32], stride: Stride) {
+  proved require flows.size == cell_count
+  claim every cell in 0..cell_count {
+    flows[cell] == (old flows)[cell] + tug(cave, perch, cell, stride)
+  }
+
+  for cell in max(perch - tug_range, 0)..min(perch + tug_range, cell_count) {
+    flows[cell] += tug(cave, perch, cell, stride)
   }
 }
 
+// What a click adds to the flow from a cell to its neighbor.
+pub fn tug(cave: Cave, perch: Cell, cell: Cell, stride: Stride) -> i32 {
+  if not (-tug_range <= cell - perch < tug_range) { return 0 }
+  if not (cave.is_open(cell) and cave.is_open(cell + stride)) { return 0 }
+  pull(perch, cell + stride) - pull(perch, cell)
+}
+
 // A smooth hill under the bird. A sharp one would make ripples too fine for the grid to carry.
-fn pull(x: Int, y: Int) -> i32 {
+fn pull(perch: Cell, cell: Cell) -> i32 {
+  (x, y) = (cell % width - perch % width, cell / width - perch / width)
   reach = bird_radius * bird_radius
   i32(max(reach - x * x - y * y, 0).pow(3) * click_pressure / reach.pow(3))
 }

@@ -30,7 +30,7 @@ pub data Layout {
   nest: Cell,
   chambers: List<Vec2>,
   sealed_chamber: Vec2,
-}
+} where cave.has_room(start)
 
 // Rough walls can pinch a tunnel shut or break into the sealed chamber, so this tries until they
 // don't.

@@ -56,8 +56,10 @@ pub fn Ear.is_listening(self) -> Bool { @readings.size < listening_ticks }
 pub fn Ear.hear(edit self, place: Vec2, before: [Int], after: [Int]) -> List<Echo> {
   require before.size == cave.bird_shape.size and after.size == before.size
   claim if old @has_felt_nothing() and is_silent(before) and is_silent(after) {
-    @has_felt_nothing() and result.is_empty()
+    @has_felt_nothing()
   }
+
+  claim if @has_felt_nothing() { result.is_empty() }
 
   if not @is_listening() { return [] }
   powers = bearings.powers(before, after)

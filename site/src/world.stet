@@ -40,6 +40,8 @@ pub type World {
   pilot: Pilot = Pilot(),
   steps: Int = 0,
 }
+  // No part of the bird is ever in rock.
+  claim @air.cave.has_room(@bird.perch)
 
 pub fn World.new(take layout: Layout) -> World {
   bird = Bird(layout.start)
@@ -83,6 +85,9 @@ fn World.click(edit self) {
 }
 
 pub fn World.step(edit self) {
+  // The map stays as it is unless some pressure has reached the bird since its last click.
+  claim if @ear.has_felt_nothing() { identical(@chart, old @chart) }
+
   @steps += 1
   @fly()
   @moths.step(@air, @bird.place, @time(), step_seconds)
@@ -119,6 +124,8 @@ fn World.is_ready_to_click(self) -> Bool {
 
 // This is the only way that anything gets onto the map.
 fn World.tick_and_listen(edit self) {
+  claim if @ear.has_felt_nothing() { identical(@chart, old @chart) }
+
   before = @air.feel(@bird.perch)
   @air.tick()
   for echo in @ear.hear(grid.middle_of(@bird.perch), before, @air.feel(@bird.perch)) {

@@ -1,4 +1,4 @@
-import ./test_caves { cave_of, cell, hall, layout_of }
+import ./test_caves { Box, cave_of, cell, hall, layout_of }
 
 fn run_for(edit world: World, seconds: Int) {
   for _ in 0..seconds * steps_per_second { world.step() }
@@ -41,4 +41,23 @@ test "a guided bird that's staying put clicks only when it's asked to, and not t
   world.ask_for_click()
   world.ask_for_click()
   expect world.clicks == 2
+}
+
+// The bird flies along the east wall of a room, where `beyond` may be just one cell away.
+fn chart_beside(beyond: [Box]) -> Chart {
+  room = Box { left: 105, top: 100, right: 145, bottom: 190 }
+  var world = World(layout_of(cave_of([room] + beyond)))
+  world.send_to(shading.vec2(150, 180))
+  run_for(edit world, 5)
+  world.chart
+}
+
+test "a sealed chamber leaves no trace on the map, but one with a doorway does" {
+  set_time_limit(120s)
+  chamber = Box { left: 146, top: 110, right: 170, bottom: 180 }
+  doorway = Box { left: 145, top: 130, right: 146, bottom: 150 }
+  alone = chart_beside([])
+  expect alone.arcs.size > 10
+  expect chart_beside([chamber]) == alone
+  expect chart_beside([chamber, doorway]).arcs.any(arc => (arc.middle().x - 170).abs() < 2)
 }
