@@ -12,6 +12,7 @@ pub var shows_help = false
 // it, since a quick tap can begin and end between two frames.
 var pointer: Vec2? = none
 var is_pressed = false
+var is_new_press = false
 var held_keys = Set<Text>()
 var wants_click = false
 var wants_next_cave = false
@@ -30,7 +31,7 @@ pub fn run(action: Action) {
 
 pub fn press(event: PointerEvent) {
   if event.button != 0 { return }
-  (@is_pressed, @wants_click) = (true, true)
+  (@is_pressed, @is_new_press) = (true, true)
   @settings.flies_itself = false
   drag(event)
 }
@@ -70,6 +71,9 @@ task release_keys {
 pub fn pass_on(edit game: Game) {
   if replace(edit @wants_next_cave, false) { game.next_cave() }
   if replace(edit @wants_click, false) { game.click() }
+
+  // A press clicks too, unless that would spoil the echoes that are on their way.
+  if replace(edit @is_new_press, false) and not game.world.ear.is_listening() { game.click() }
   if @pointer is some(at) { game.point(at) }
   if not @is_pressed { @pointer = none }
 

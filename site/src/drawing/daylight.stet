@@ -30,7 +30,7 @@ pub fn Daylight.on(self, fields: Fields, place: Vec2, stage: Stage) -> Rgb {
 // It rises from the wall in ledges, which are lit from the top left.
 fn rock(place: Vec2, depth: F32, slope: Vec2) -> Rgb {
   grain = noise(place * 0.9) * 0.5 + noise(place * 0.3) * 0.5
-  ledge = (max(depth, 0) + noise(place / 6) * 3 * saturate(depth / 4)).sqrt() * 1.5
+  ledge = (max(depth, 0) + 1.8 + noise(place / 6) * 3 * saturate(depth / 4)).sqrt() * 1.5 - 2
   lip = exp(-fract(ledge) * 7) * (0.5 + slope.dot(vec2(0.4, 0.55)))
   stone = near_rock.mix(deep_rock, 1 - exp(floor(ledge) * -0.5))
   stone * max(0.6 + grain * 0.5 + lip * 2, 0) * smoothstep(60, 15, depth)

@@ -6,13 +6,13 @@ import shading { Quad, Rgb, Rgba, Vec2, exp, rgb, rgba, smoothstep, transparent,
 import ../chart { Arc }
 import ./stage { Stage }
 
-const ember = rgb(0.55, 0.14, 0.025)
+const ember = rgb(0.6, 0.11, 0.03)
 const gold = rgb(1.35, 0.78, 0.22)
 const ghost = rgb(0.36, 0.1, 0.75)
 const open_air = rgb(0.001, 0.009, 0.028)
 
 // An arc shades the rock behind it for this many cells.
-const shading_depth: F32 = 7
+const shading_depth: F32 = 5
 
 // The texture has walls' ink in red, ghosts' in green, and the flash of new arcs in blue.
 pub fn pile_up(edit frame: g.Frame, arcs: [Arc], stage: Stage) -> g.Texture {
@@ -53,7 +53,7 @@ fn ink_at(arc: Arc, place: Vec2, line_width: F32, age: F32) -> Rgba {
       0,
     )
   } else {
-    rgba((line + shade * 0.06) * arc.strength, 0, flash, 0)
+    rgba((line + shade * 0.04) * arc.strength, 0, flash, 0)
   }
 }
 

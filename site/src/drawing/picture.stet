@@ -6,6 +6,7 @@ import ../game { Game }
 import ./daylight { Daylight }
 import ./fields { Fields }
 import ./glow
+import ./goal
 import ./ink
 import ./moth_lights
 import ./nest
@@ -25,12 +26,13 @@ pub fn draw(canvas: HTMLCanvasElement, game: Game) {
     draw_cave(edit pass, game, fields, inks, stage)
     nest.draw(edit pass, world, stage)
     moth_lights.draw(edit pass, world.moths, game.lamp > 0.5 or world.daylight() > 300, stage)
+    goal.draw(edit pass, world, stage)
     swiftlet.draw(edit pass, world.bird, stage)
   })
 
   haze = glow.blur(edit frame, scene)
   frame.render_to_screen(black, (edit pass) => pass.fill(pixel => {
-    light = scene.sample(pixel.uv).rgb() + haze.sample(pixel.uv).rgb() * 0.22
+    light = scene.sample(pixel.uv).rgb() + haze.sample(pixel.uv).rgb() * 0.16
     vignette = 1.15 - (pixel.uv - 0.5).length_squared()
     (light * vignette).map(amount => 1 - exp(-amount * 1.2))
   }))
@@ -50,7 +52,7 @@ fn draw_cave(edit pass: g.RenderPass, game: Game, fields: Fields, inks: g.Textur
     darkness(place)
       + daylight.on(fields, place, stage)
       + ink.color(inks.sample(pixel.uv), here.clearness)
-      + ripples.glow(here)
+      + ripples.glow(here, place, stage)
   })
 }
 
