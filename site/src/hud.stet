@@ -94,7 +94,7 @@ pub view Caption(report: Report) {
     if report.homecoming is some(homecoming) {
       <p>
         <strong>
-          "Home, with {report.moths_caught.with_noun("moth", "moths")} and {homecoming.percent_charted}% of the walls charted."
+          "Home, with {homecoming.moths.with_noun("moth", "moths")} and {homecoming.percent_charted}% of the walls charted."
         </strong>
         " The crystal chamber is sealed. It returned no echo, so the map never showed it."
       </p>

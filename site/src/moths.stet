@@ -52,13 +52,16 @@ pub fn Moths.step(edit self, around: Air, bird: Vec2, time: F32, seconds: F32) {
   if @free.find_where(moth => (moth.place - bird).length() < catching_distance) is some(k) {
     @caught.push(Moth { ..@free.remove(k), glow: 1 })
   }
+}
 
-  var leader = bird, gap: F32 = 6
+// The caught moths trail after `head` in a line.
+pub fn Moths.follow(edit self, head: Vec2, seconds: F32) {
+  var leader = head, gap: F32 = 6
   for edit moth in @caught {
     slack = leader - moth.place
     moth.place += slack.normalize_or_zero() * (max(slack.length() - gap, 0) * seconds * 9)
     moth.glow = max(moth.glow - seconds * 1.3, 0)
-    (leader, gap) = (moth.place, 1.2)
+    (leader, gap) = (moth.place, 2)
   }
 }
 

@@ -22,7 +22,9 @@ test "a moth that the bird comes near is caught, and follows it" {
   around = Air(cave_of([hall]))
   var moths = Moths { free: [moth_at(100, 130), moth_at(180, 130)] }
   for k in 0..200 {
-    moths.step(around, vec2(90 + F32(k) / 4, 130), 0, 1.0 / 60.0)
+    bird = vec2(90 + F32(k) / 4, 130)
+    moths.step(around, bird, 0, 1.0 / 60.0)
+    moths.follow(bird, 1.0 / 60.0)
   }
 
   expect moths.free.size == 1 and moths.caught.size == 1

@@ -1,5 +1,5 @@
 // One cave and all that's in it. Nothing here is on the GPU, so a test can play it without a page.
-import shading { Vec2 }
+import shading { Vec2, direction }
 import ./air { Air }
 import ./bird { Bird }
 import ./carving { Layout }
@@ -23,7 +23,7 @@ const steps_to_draw_breath = 40
 // The bird is home once it comes this near to its nest.
 const nest_radius: F32 = 9
 
-pub data Homecoming { time: F32, percent_charted: Int }
+pub data Homecoming { time: F32, moths: Int, percent_charted: Int }
 
 // `goal` is where the bird is heading. The pilot chooses it, unless the bird `is_guided`.
 pub type World {
@@ -91,6 +91,7 @@ pub fn World.step(edit self) {
   @steps += 1
   @fly()
   @moths.step(@air, @bird.place, @time(), step_seconds)
+  @moths.follow(@head_of_moths(), step_seconds)
   @notice_nest()
   if @is_ready_to_click() { @click() }
   @tick_and_listen()
@@ -108,10 +109,17 @@ fn World.fly(edit self) {
   }
 }
 
+// The catch follows the bird home, and then circles the chicks.
+fn World.head_of_moths(self) -> Vec2 {
+  if @homecoming is none { @bird.place } else { @nest() + direction(@time() * 1.6) * 16 }
+}
+
 fn World.notice_nest(edit self) {
   if @homecoming is not none or (@bird.place - @nest()).length() > nest_radius { return }
   percent_charted = survey.percent_charted(@layout, @chart.arcs)
-  @homecoming = Homecoming { time: @time(), percent_charted }
+  @homecoming = Homecoming { time: @time(), moths: @moths.caught.size, percent_charted }
+
+  // It settles on the rim, and not on top of the chicks.
   @goal = @nest() + (@bird.place - @nest()) * 0.8
 }
 

@@ -2,7 +2,7 @@
 // that shaders can read them smoothly between the cells.
 import gpu
 import graphics as g
-import shading { Rgba, Vec2, floor, rgba, transparent, vec2 }
+import shading { Rgba, Vec2, floor, rgba, saturate, transparent, vec2 }
 import ../air
 import ../grid
 import ../world { World }
@@ -41,7 +41,12 @@ pub fn Fields.at(self, place: Vec2) -> Sample {
   below = @read(corner, across.first, down.second)
     .mix(@read(corner, across.second, down.second), across.blend)
   texel = above.mix(below, down.blend)
-  Sample { pressure: texel.r, depth: texel.g + overshoot(place), clearness: texel.b }
+  beyond = overshoot(place)
+  Sample {
+    pressure: texel.r,
+    depth: texel.g + beyond,
+    clearness: texel.b * saturate(1 - beyond / 4),
+  }
 }
 
 fn Fields.read(self, corner: Vec2, x: F32, y: F32) -> Rgba {
