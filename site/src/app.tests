@@ -1,31 +1,16 @@
-import test_tabs { BrowserTab, css, open_blank_tab, role, wait }
+import shading { vec2 }
+import test_tabs { BrowserTab, becomes_true, css, open_blank_tab, role, wait }
 import ./game { Settings }
+import ./grid
+import ./test_pages { hue_at, hues_at, look, open_cave, play }
 
 with test_tabs
 
-// Drawing is slow without a real GPU, so it's off until a test looks.
-fn open_cave() -> BrowserTab {
-  tab = open_blank_tab()
-  tab.add_gpu()
-  tab.resize(800, 500)
-  tab.visit("/")
-  tab.set_gpu_drawing(false)
-  wait(50ms)
-  tab
-}
+const guided = Settings { flies_itself: false }
 
 fn figures(tab: BrowserTab) -> List<Text> { tab.texts(css(".figures li")) }
 
 fn is_on(tab: BrowserTab, tool: Str) -> Bool { tab.attribute(tool, "aria-pressed") == "true" }
-
-test "the bird is drawn in the middle of the dark" {
-  set_time_limit(120s)
-  tab = open_cave()
-  tab.set_gpu_drawing(true)
-  wait(34ms)
-  expect tab.color_at(css("canvas"), 400.0, 250.0).r > 200
-  expect tab.color_at(css("canvas"), 700.0, 250.0).b < 30
-}
 
 test "the figures and the trace follow the first click" {
   set_time_limit(120s)
@@ -85,4 +70,146 @@ test "a browser with no GPU is told so" {
   tab = open_blank_tab()
   tab.visit("/")
   expect tab.is_visible("This page needs WebGPU.")
+}
+
+// ## The picture
+
+test "the first screen has the bird, its ripple and an arrow to the nest, but no rock" {
+  set_time_limit(120s)
+  tab = open_cave()
+  var twin = Game(1)
+  play(tab, edit twin, 10)
+  bird = twin.world.bird.place
+  expect hue_at(tab, 400.0, 250.0) == :white
+
+  // The crest has gone about 15 cells, so the air at 30 is still.
+  for way in [vec2(1, 0), vec2(0, 1)] {
+    expect List
+      .filled_by(8, k => 11 + F32(k))
+      .any(far => hues_at(tab, twin, bird + way * far).has(:cyan))
+    expect hues_at(tab, twin, bird + way * 30)[0] == :dark
+  }
+
+  to_nest = twin.world.nest() - bird
+  arrow = bird + to_nest * (twin.view().size.y * 0.34 / to_nest.y.abs())
+  expect hues_at(tab, twin, arrow).has(:red)
+  expect hues_at(tab, twin, bird * 2 - arrow)[0] == :dark
+}
+
+test "echoes leave gold arcs, violet ghosts and blue air, and the map outlasts a lost GPU" {
+  set_time_limit(120s)
+  tab = open_cave()
+  var twin = Game(1)
+  tab.press("f")
+  play(tab, edit twin, 240, settings: guided)
+  wall =
+    twin.world.chart.arcs.filter(arc => not arc.is_ghost).max_by(arc => arc.strength) else never
+  ghost = twin.world.chart.arcs.filter(arc => arc.is_ghost).max_by(arc => arc.strength) else never
+  expect hues_at(tab, twin, wall.middle()).has(:gold)
+  expect hues_at(tab, twin, ghost.middle()).has(:violet)
+  expect hues_at(tab, twin, wall.center.mix(wall.middle(), 0.65))[0] == :blue
+  expect hues_at(tab, twin, wall.middle() + wall.direction * 25)[0] == :dark
+
+  // The arc bends toward the bird.
+  aside = wall.direction.rotate(shading.direction(wall.half_angle * 0.6))
+  expect hues_at(tab, twin, wall.center + aside * wall.radius).has(:gold)
+
+  tab.lose_gpu(missing_for: 3s)
+  wait(3s)
+  expect tab.is_visible("This page needs WebGPU.")
+  wait(3s)
+  look(tab)
+  expect hues_at(tab, twin, wall.middle()).has(:gold)
+}
+
+test "a moth shows once a ripple has reached it, and trails behind the bird once it's caught" {
+  set_time_limit(120s)
+  tab = open_cave()
+  var twin = Game(1)
+  play(tab, edit twin, 4)
+  nearest = twin.world.moths.free.min_by(moth => (moth.place - twin.world.bird.place).length())
+  expect hues_at(tab, twin, nearest?.place else never)[0] == :dark
+
+  play(tab, edit twin, 66)
+  lit = twin.world.moths.free.max_by(moth => moth.glow) else never
+  expect hues_at(tab, twin, lit.place).has(:green)
+
+  play(tab, edit twin, 290)
+  expect figures(tab)[3] == "{twin.world.moths.caught.size} of 14 moths"
+  expect hues_at(tab, twin, twin.world.moths.caught[0].place).has(:green)
+}
+
+test "a press marks its place and takes the bird there, and the arrow keys move it too" {
+  set_time_limit(120s)
+  tab = open_cave()
+  var twin = Game(1)
+  tab.point_at(css("canvas"), 520.0, 305.0)
+  tab.pointer_down()
+  tab.pointer_up()
+  twin.point(vec2(0.65, 0.61))
+  play(tab, edit twin, 6, settings: guided)
+  expect tab.has_text(role(:status), "Press where it should fly") and not is_on(tab, "Let it fly")
+  expect hues_at(tab, twin, twin.world.goal + vec2(2, 0)).has(:white)
+
+  // The camera follows, so it's the map that shows how far the bird has gone.
+  play(tab, edit twin, 300, settings: guided)
+  wall =
+    twin.world.chart.arcs.filter(arc => not arc.is_ghost).max_by(arc => arc.strength) else never
+  expect hues_at(tab, twin, wall.middle()).has(:gold)
+
+  tab.key_down("left")
+  wait(1s)
+  look(tab)
+  expect hue_at(tab, 400.0, 250.0) != :white
+  expect List.filled_by(30, k => 360 + F64(k)).any(x => hue_at(tab, x, 250.0) == :white)
+}
+
+test "the whole cave shows only the nest and the map, until the rock is shown" {
+  set_time_limit(120s)
+  tab = open_cave()
+  var twin = Game(1)
+  tab.press("m")
+  play(tab, edit twin, 100, settings: Settings { shows_whole_cave: true })
+  layout = twin.world.layout
+  (geode, far_chamber) = (layout.sealed_chamber, layout.chambers[2])
+  rock = grid.middle_of(
+    grid.cells_around(far_chamber, 50).first_where(cell => 1 < layout.depths[cell] < 2) else never
+  )
+  expect hues_at(tab, twin, twin.world.nest() + vec2(0, 5)).has(:gold)
+  for place in [geode, far_chamber, rock] { expect hues_at(tab, twin, place)[0] == :dark }
+
+  tab.press("r")
+  wait(500ms)
+  look(tab)
+  expect hues_at(tab, twin, geode).has(:green)
+  expect hues_at(tab, twin, rock)[0] == :gray
+  expect hues_at(tab, twin, far_chamber)[0] == :blue
+}
+
+test "at home, daylight shows the sealed chamber, and the page says how the flight went" {
+  set_time_limit(5m)
+  tab = open_cave()
+  tab.set_frame_rate(20)
+  for _ in 1..6 {
+    tab.press("n")
+    wait(50ms)
+  }
+
+  var twin = Game(6)
+  while twin.world.daylight() < 600 { twin.advance(0.05, Settings {}) }
+  homecoming = twin.world.homecoming else never
+  expect becomes_true(60s, () => tab.is_visible("Fly on"))
+  expect tab.texts(css("strong")) == [
+    "Home, with {homecoming.moths} moths and {homecoming.percent_charted}% of the walls charted.",
+  ]
+
+  wait(5s)
+  tab.set_frame_rate(60)
+  wait(50ms)
+  look(tab)
+  expect hues_at(tab, twin, twin.world.layout.sealed_chamber).has(:green)
+
+  tab.click("Fly on")
+  wait(50ms)
+  expect figures(tab)[0] == "Cave 7" and not tab.is_visible("Fly on")
 }

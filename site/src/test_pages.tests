@@ -1,0 +1,53 @@
+// Opens the page, beside a twin of its game that says where everything ought to be.
+import shading { Vec2 }
+import test_tabs { BrowserTab, css, open_blank_tab, wait }
+import ./game { Game, Settings }
+
+const window: Vec2 = shading.vec2(800, 500)
+
+// Drawing is slow without a real GPU, so it's off until a test looks.
+pub fn open_cave() -> BrowserTab {
+  tab = open_blank_tab()
+  tab.add_gpu()
+  tab.resize(800, 500)
+  tab.visit("/")
+  tab.set_gpu_drawing(false)
+  wait(50ms)
+  tab
+}
+
+// Lets the same frames pass in the page and its twin, and draws the last of them.
+pub fn play(tab: BrowserTab, edit twin: Game, frames: Int, settings: Settings = Settings {}) {
+  for _ in 0..frames { twin.advance(1.0 / 60.0, settings) }
+  wait(1s * (frames - 2) / 60)
+  look(tab)
+}
+
+pub fn look(tab: BrowserTab) {
+  tab.set_gpu_drawing(true)
+  wait(1s * 2 / 60)
+  tab.set_gpu_drawing(false)
+}
+
+pub type Hue = dark | white | green | cyan | violet | gold | red | blue | gray
+
+// The hues in the picture at a place in the cave, and one pixel to each side.
+pub fn hues_at(tab: BrowserTab, twin: Game, place: Vec2) -> List<Hue> {
+  middle = (place - twin.view().top_left) / twin.view().size * window
+  [(0, 0), (1, 0), (-1, 0), (0, 1), (0, -1)].map(((x, y)) => hue_at(tab, F64(middle.x) + F64(x), F64(middle.y) + F64(y)))
+}
+
+pub fn hue_at(tab: BrowserTab, x: F64, y: F64) -> Hue {
+  pixel = tab.color_at(css("canvas"), x, y)
+  hue_of(Int(pixel.r), Int(pixel.g), Int(pixel.b))
+}
+
+fn hue_of(r: Int, g: Int, b: Int) -> Hue {
+  if max(max(r, g), b) < 32 { return :dark }
+  if min(min(r, g), b) > 170 { return :white }
+  if g > r + 15 and g > b + 15 { return :green }
+  if g > r + 40 and g > 100 { return :cyan }
+  if b > g + 35 and r > g + 15 { return :violet }
+  if r > b + 40 { return if g > b + 15 { :gold } else { :red } }
+  if b > r + 15 { :blue } else { :gray }
+}
