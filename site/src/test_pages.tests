@@ -34,7 +34,9 @@ pub type Hue = dark | white | green | cyan | violet | gold | red | blue | gray
 // The hues in the picture at a place in the cave, and one pixel to each side.
 pub fn hues_at(tab: BrowserTab, twin: Game, place: Vec2) -> List<Hue> {
   middle = (place - twin.view().top_left) / twin.view().size * window
-  [(0, 0), (1, 0), (-1, 0), (0, 1), (0, -1)].map(((x, y)) => hue_at(tab, F64(middle.x) + F64(x), F64(middle.y) + F64(y)))
+  [(0, 0), (1, 0), (-1, 0), (0, 1), (0, -1)].map(
+    ((x, y)) => hue_at(tab, F64(middle.x) + F64(x), F64(middle.y) + F64(y))
+  )
 }
 
 pub fn hue_at(tab: BrowserTab, x: F64, y: F64) -> Hue {
@@ -48,6 +50,9 @@ fn hue_of(r: Int, g: Int, b: Int) -> Hue {
   if g > r + 15 and g > b + 15 { return :green }
   if g > r + 40 and g > 100 { return :cyan }
   if b > g + 35 and r > g + 15 { return :violet }
-  if r > b + 40 { return if g > b + 15 { :gold } else { :red } }
+  if r > b + 40 {
+    return if g > b + 15 { :gold } else { :red }
+  }
+
   if b > r + 15 { :blue } else { :gray }
 }
