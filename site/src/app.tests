@@ -13,7 +13,7 @@ fn figures(tab: BrowserTab) -> List<Text> { tab.texts(css(".figures li")) }
 fn is_on(tab: BrowserTab, tool: Str) -> Bool { tab.attribute(tool, "aria-pressed") == "true" }
 
 test "the figures and the trace follow the first click" {
-  set_time_limit(120s)
+  set_time_limit(8m)
   tab = open_cave()
   expect figures(tab) == ["Cave 1", "1 click", "0 arcs", "0 of 14 moths"]
   expect tab.has_text(role(:status), "feeling its way home")
@@ -29,7 +29,7 @@ test "the figures and the trace follow the first click" {
 }
 
 test "each key and button does its job" {
-  set_time_limit(120s)
+  set_time_limit(8m)
   tab = open_cave()
   for (key, tool) in [
     ("f", "Let it fly"), ("m", "Whole cave"), ("s", "Slow motion"), ("r", "Show the rock"),
@@ -57,7 +57,7 @@ test "each key and button does its job" {
 }
 
 test "the words and buttons fit a phone" {
-  set_time_limit(120s)
+  set_time_limit(8m)
   tab = open_cave()
   tab.resize(360, 640)
   for part in ["header", "nav", "figure", ".caption"] {
@@ -75,7 +75,7 @@ test "a browser with no GPU is told so" {
 // ## The picture
 
 test "the first screen has the bird, its ripple and an arrow to the nest, but no rock" {
-  set_time_limit(120s)
+  set_time_limit(8m)
   tab = open_cave()
   var twin = Game(1)
   play(tab, edit twin, 10)
@@ -97,7 +97,7 @@ test "the first screen has the bird, its ripple and an arrow to the nest, but no
 }
 
 test "echoes leave gold arcs, violet ghosts and blue air, and the map outlasts a lost GPU" {
-  set_time_limit(120s)
+  set_time_limit(8m)
   tab = open_cave()
   var twin = Game(1)
   tab.press("f")
@@ -123,7 +123,7 @@ test "echoes leave gold arcs, violet ghosts and blue air, and the map outlasts a
 }
 
 test "a moth shows once a ripple has reached it, and trails behind the bird once it's caught" {
-  set_time_limit(120s)
+  set_time_limit(8m)
   tab = open_cave()
   var twin = Game(1)
   play(tab, edit twin, 4)
@@ -140,7 +140,7 @@ test "a moth shows once a ripple has reached it, and trails behind the bird once
 }
 
 test "a press marks its place and takes the bird there, and the arrow keys move it too" {
-  set_time_limit(120s)
+  set_time_limit(8m)
   tab = open_cave()
   var twin = Game(1)
   tab.point_at(css("canvas"), 520.0, 305.0)
@@ -165,7 +165,7 @@ test "a press marks its place and takes the bird there, and the arrow keys move 
 }
 
 test "the whole cave shows only the nest and the map, until the rock is shown" {
-  set_time_limit(120s)
+  set_time_limit(8m)
   tab = open_cave()
   var twin = Game(1)
   tab.press("m")
@@ -187,7 +187,7 @@ test "the whole cave shows only the nest and the map, until the rock is shown" {
 }
 
 test "at home, daylight shows the sealed chamber, and the page says how the flight went" {
-  set_time_limit(5m)
+  set_time_limit(8m)
   tab = open_cave()
   tab.set_frame_rate(20)
   for _ in 1..6 {

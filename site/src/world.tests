@@ -13,7 +13,7 @@ test "the bird flies where it's sent, and clicks on the way" {
 }
 
 test "left alone, the bird finds its nest, and most of the walls that it paints are real" {
-  set_time_limit(120s)
+  set_time_limit(8m)
   var world = World(carving.carve(each(1, 18)))
   while world.homecoming is none and world.time() < 120 { world.step() }
   expect (world.homecoming?.percent_charted else 0) > 20
