@@ -96,6 +96,28 @@ test "the first screen has the bird, its ripple and an arrow to the nest, but no
   expect hues_at(tab, twin, bird * 2 - arrow)[0] == :dark
 }
 
+test "a surplus of air glows cyan and a lack of it doesn't, and the bird faces its way" {
+  set_time_limit(8m)
+  tab = open_cave()
+  var twin = Game(1)
+  play(tab, edit twin, 8)
+
+  // A ripple moves quickly, so the twin has to catch up to the very tick that the trace has
+  // reached.
+  ticks = (tab.attribute(css("polyline"), "points") else "").words().list().size
+  while twin.world.ear.readings.size < ticks { twin.advance(1.0 / 60.0, Settings {}) }
+  bird = twin.world.bird
+  eastward = List.filled_by(20, k => bird.perch + 8 + k)
+  crest = eastward.max_by(cell => twin.world.air.pressure(cell)) else never
+  trough = eastward.min_by(cell => twin.world.air.pressure(cell)) else never
+  expect hues_at(tab, twin, grid.middle_of(crest))[0] == :cyan
+  expect hues_at(tab, twin, grid.middle_of(trough))[0] != :cyan
+
+  // Its tail is longer than its head.
+  expect hues_at(tab, twin, bird.place - bird.facing * 2.7)[0] == :white
+  expect hues_at(tab, twin, bird.place + bird.facing * 2.9)[0] != :white
+}
+
 test "echoes leave gold arcs, violet ghosts and blue air, and the map outlasts a lost GPU" {
   set_time_limit(8m)
   tab = open_cave()
