@@ -33,8 +33,8 @@ nav { grid-area: tools; display: flex; align-items: start; gap: 0.25rem; }
 nav button { color: #b4bfd4; }
 nav button[aria-pressed="true"] { color: #f7bb62; background: #f7bb6222; }
 
-figure { grid-area: trace; align-self: end; }
-figure svg { display: block; width: 100%; height: 3.2rem; border-radius: 0.4rem; background: #0a1222cc; }
+figure { grid-area: trace; align-self: end; padding: 0.4rem 0.6rem; border-radius: 0.5rem; background: #0a1222e6; }
+figure svg { display: block; width: 100%; height: 3.2rem; }
 figure :is(line, polyline) { fill: none; stroke: currentColor; stroke-width: 1.3; stroke-linejoin: round; vector-effect: non-scaling-stroke; }
 figcaption { display: flex; gap: 0.8rem; margin-top: 0.25rem; font-size: 0.75rem; }
 figcaption .air { margin-right: auto; }
