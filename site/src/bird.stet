@@ -20,6 +20,8 @@ pub type Bird {
   pub readonly facing: Vec2 = vec2(1, 0),
   pub readonly wingbeat: F32 = 0,
 }
+  // It's drawn at its place, which is always in the cell that it clicks and listens from.
+  claim @perch == grid.cell_at(@place)
 
 pub fn Bird.new(perch: Cell) -> Bird { Bird { perch, place: grid.middle_of(perch) } }
 

@@ -23,14 +23,25 @@ fn Capsule.distance(self, place: Vec2) -> F32 {
 }
 
 // `depths` says roughly how deep in the rock each cell is, and is negative in the open.
-pub data Layout {
-  cave: Cave,
-  depths: List<F32>,
-  start: Cell,
-  nest: Cell,
-  chambers: List<Vec2>,
-  sealed_chamber: Vec2,
-} where cave.has_room(start)
+pub type Layout {
+  pub readonly cave: Cave,
+  pub readonly depths: List<F32>,
+  pub readonly start: Cell,
+  pub readonly nest: Cell,
+  pub readonly chambers: List<Vec2>,
+  pub readonly sealed_chamber: Vec2,
+} where cave.has_room(start) and depths.size == cell_count
+  // The rock that's drawn is the rock that stops the air and the bird.
+  claim every cell in 0..cell_count { @cave.is_open(cell) == (@depths[cell] < 0) }
+
+// A cave that's shaped by hand.
+pub fn Layout.new(take depths: List<F32>, start: Cell, nest: Cell) -> Layout {
+  require depths.size == cell_count
+  require every cell in 0..cell_count { not (grid.is_on_border(cell) and depths[cell] < 0) }
+
+  cave = Cave(cell => depths[cell] < 0)
+  Layout { cave, depths, start, nest, chambers: [], sealed_chamber: Vec2.zero() }
+}
 
 // Rough walls can pinch a tunnel shut or break into the sealed chamber, so this tries until they
 // don't.
@@ -120,6 +131,9 @@ fn raise_pillars(edit rng: Rng, chambers: [Capsule], tunnels: [Capsule]) -> List
 
 // Noise bends and roughens the shapes. `grain` picks the part of the noise that this cave uses.
 fn sculpt(hollows: [Capsule], pillars: [Capsule], grain: Vec2) -> List<F32> {
+  claim result.size == cell_count
+  claim every cell in 0..cell_count { not (grid.is_on_border(cell) and result[cell] < 0) }
+
   List.filled_by(cell_count, cell => {
     place = grid.middle_of(cell)
     sway = vec2(noise(place / 28 + grain), noise(place / 28 - grain)) - 0.5
@@ -130,6 +144,7 @@ fn sculpt(hollows: [Capsule], pillars: [Capsule], grain: Vec2) -> List<F32> {
       for pillar in pillars { depth = max(depth, -pillar.distance(place)) }
     }
 
+    prove if grid.is_on_border(cell) { distance_to_border(place) <= 1 }
     max(depth + (noise(place / 9 + grain) - 0.5) * 4, 4 - distance_to_border(place))
   })
 }

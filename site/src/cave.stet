@@ -15,6 +15,10 @@ pub type Cave { pub readonly carries: List<u8> } where carries.size == cell_coun
 
 // The border of the grid is always rock, so that the cave is closed.
 pub fn Cave.new(is_hollow: fn(Cell) -> Bool) -> Cave {
+  claim every cell in 0..cell_count {
+    result.is_open(cell) == (is_hollow(cell) and not grid.is_on_border(cell))
+  }
+
   hollow = List.filled_by(cell_count, cell => is_hollow(cell))
   Cave { carries: List.filled_by(cell_count, cell => carry_at(hollow, cell)) }
 }

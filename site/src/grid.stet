@@ -12,7 +12,19 @@ pub fn is_on_border(cell: Cell) -> Bool {
   cell < width or cell >= cell_count - width or cell % width == 0 or cell % width == width - 1
 }
 
-pub fn middle_of(cell: Cell) -> Vec2 { vec2(F32(cell % width) + 0.5, F32(cell / width) + 0.5) }
+pub fn middle_of(cell: Cell) -> Vec2 {
+  claim cell_at(result) == cell by {
+    rounds_down(cell % width, width - 1)
+    rounds_down(cell / width, height - 1)
+  }
+
+  vec2(F32(cell % width) + 0.5, F32(cell / width) + 0.5)
+}
+
+proof fn rounds_down(whole: Int, most: Int) {
+  require 0 <= whole <= most < width
+  claim (F32(whole) + 0.5).to_int_clamped(0, most) == whole
+}
 
 // A place that's off the grid gives the nearest cell on its border.
 pub fn cell_at(place: Vec2) -> Cell {

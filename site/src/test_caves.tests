@@ -39,5 +39,5 @@ pub fn echoes_in(cave: Cave, drift: Vec2 = Vec2.zero()) -> List<Echo> {
 // The bird starts at (130, 130).
 pub fn layout_of(cave: Cave, nest: Cell = cell(230, 230)) -> Layout {
   depths = List<F32>.filled_by(grid.cell_count, at => if cave.is_open(at) { -1 } else { 1 })
-  Layout { cave, depths, start: cell(130, 130), nest, chambers: [], sealed_chamber: Vec2.zero() }
+  Layout(depths, start: cell(130, 130), nest: nest)
 }

@@ -40,8 +40,15 @@ pub type World {
   pilot: Pilot = Pilot(),
   steps: Int = 0,
 }
+  // The air moves in the layout's cave, which is the one that's drawn, and that never changes.
+  claim @air.cave == @layout.cave
+  claim every method { identical(@layout, old @layout) }
+  // Nothing that happens in a cave changes how much air it holds.
+  claim every method { @air.amounts.sum() == old @air.amounts.sum() }
   // No part of the bird is ever in rock.
   claim @air.cave.has_room(@bird.perch)
+  // No moth is ever lost, and none appears.
+  claim every method { @moths.count() == old @moths.count() }
 
 pub fn World.new(take layout: Layout) -> World {
   bird = Bird(layout.start)
