@@ -22,7 +22,8 @@ fn Capsule.distance(self, place: Vec2) -> F32 {
   (place - @from - line * along).length() - @radius
 }
 
-// `depths` says roughly how deep in the rock each cell is, and is negative in the open.
+// `depths` says roughly how deep in the rock each cell is, and is negative in the open. `reach`
+// says of each cell whether air can get there from the start.
 pub type Layout {
   pub readonly cave: Cave,
   pub readonly depths: List<F32>,
@@ -30,9 +31,12 @@ pub type Layout {
   pub readonly nest: Cell,
   pub readonly chambers: List<Vec2>,
   pub readonly sealed_chamber: Vec2,
+  pub readonly reach: ProofOnly<List<Bool>>,
 } where cave.has_room(start) and depths.size == cell_count
   // The rock that's drawn is the rock that stops the air and the bird.
   claim every cell in 0..cell_count { @cave.is_open(cell) == (@depths[cell] < 0) }
+  // Unbroken rock lies between the start and the sealed chamber.
+  claim @cave.walls_off(@reach) and @reach[@start] and not @reach[grid.cell_at(@sealed_chamber)]
 
 // A cave that's shaped by hand.
 pub fn Layout.new(take depths: List<F32>, start: Cell, nest: Cell) -> Layout {
@@ -40,7 +44,16 @@ pub fn Layout.new(take depths: List<F32>, start: Cell, nest: Cell) -> Layout {
   require every cell in 0..cell_count { not (grid.is_on_border(cell) and depths[cell] < 0) }
 
   cave = Cave(cell => depths[cell] < 0)
-  Layout { cave, depths, start, nest, chambers: [], sealed_chamber: Vec2.zero() }
+  drafts = drafts_from(start, cave)
+  Layout {
+    cave,
+    depths,
+    start,
+    nest,
+    chambers: [],
+    sealed_chamber: grid.middle_of(0),
+    reach: proof_only(reached(drafts)),
+  }
 }
 
 // Rough walls can pinch a tunnel shut or break into the sealed chamber, so this tries until they
@@ -69,13 +82,30 @@ fn attempt(edit rng: Rng) -> Layout? {
   if not cave.has_room(start) { return none }
   flights = distances_from(start, cell => cave.has_room(cell))
   if middles.any(middle => flights[grid.cell_at(middle)] is none) { return none }
-  if distances_from(start, cell => cave.is_open(cell))[grid.cell_at(sealed_chamber)] is not none {
-    return none
-  }
+  drafts = drafts_from(start, cave)
+  if drafts[grid.cell_at(sealed_chamber)] is not none { return none }
 
   farthest = try middles.max_by(middle => flights[grid.cell_at(middle)] else 0)
-  Layout { cave, depths, start, nest: grid.cell_at(farthest), chambers: middles, sealed_chamber }
+  Layout {
+    cave,
+    depths,
+    start,
+    nest: grid.cell_at(farthest),
+    chambers: middles,
+    sealed_chamber,
+    reach: proof_only(reached(drafts)),
+  }
 }
+
+// How far air has to go to each cell.
+fn drafts_from(start: Cell, cave: Cave) -> List<Int?> {
+  claim result.size == cell_count and result[start] is not none
+  claim if cave.is_open(start) { cave.walls_off(reached(result)) }
+
+  distances_from(start, cell => cave.is_open(cell))
+}
+
+spec fn reached(distances: [Int?]) -> [Bool] { distances.map(distance => distance is not none) }
 
 fn between(edit rng: Rng, low: F32, high: F32) -> F32 { low + F32(rng.float()) * (high - low) }
 
@@ -153,13 +183,48 @@ fn distance_to_border(place: Vec2) -> F32 {
   min(min(place.x, grid.width - place.x), min(place.y, grid.height - place.y))
 }
 
+const strides = [1, -1, width, -width]
+
 // How many moves it takes to reach each cell through those that pass, or none if there's no way.
 pub fn distances_from(start: Cell, passes: fn(Cell) -> Bool) -> List<Int?> {
+  claim result.size == cell_count and result[start] is not none
+  claim every cell in 0..cell_count {
+    if result[cell] is not none {
+      (cell == start or passes(cell)) and has_spread(result, cell, passes)
+    }
+  }
+
   var distances = List<Int?>.filled(cell_count, none), frontier = Deque<(Cell, Int)>()
   distances[start] = 0
   frontier.push_back((start, 0))
   while frontier.pop_front() is some((cell, distance)) {
-    for stride in [1, -1, width, -width] {
+    invariant distances.size == cell_count and distances[start] is not none
+    invariant every other in 0..cell_count {
+      if distances[other] is not none { other == start or passes(other) }
+    }
+
+    invariant every other in 0..cell_count {
+      if distances[other] is not none {
+        has_spread(distances, other, passes)
+          or any waiting in frontier.items() { waiting.0 == other }
+      }
+    }
+
+    for k, stride in strides {
+      invariant distances.size == cell_count and distances[start] is not none
+      invariant every other in 0..cell_count {
+        if distances[other] is not none { other == start or passes(other) }
+      }
+
+      invariant every other in 0..cell_count {
+        if distances[other] is not none and other != cell {
+          has_spread(distances, other, passes)
+            or any waiting in frontier.items() { waiting.0 == other }
+        }
+      }
+
+      invariant every done in 0..k { is_settled(distances, cell + strides[done], passes) }
+
       next = Cell.of(cell + stride) else continue
       if distances[next] is not none or not passes(next) { continue }
       distances[next] = distance + 1
@@ -168,4 +233,16 @@ pub fn distances_from(start: Cell, passes: fn(Cell) -> Bool) -> List<Int?> {
   }
 
   distances
+}
+
+// The search has gone on from this cell to each neighbor that passes.
+spec fn has_spread(distances: [Int?], cell: Int, passes: fn(Cell) -> Bool) -> Bool {
+  is_settled(distances, cell + 1, passes)
+    and is_settled(distances, cell - 1, passes)
+    and is_settled(distances, cell + width, passes)
+    and is_settled(distances, cell - width, passes)
+}
+
+spec fn is_settled(distances: [Int?], cell: Int, passes: fn(Cell) -> Bool) -> Bool {
+  not (0 <= cell < min(cell_count, distances.size) and passes(cell)) or distances[cell] is not none
 }

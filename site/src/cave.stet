@@ -55,5 +55,48 @@ pub fn Offset.from(self, cell: Cell) -> Int { cell + Int(@y) * width + Int(@x) }
 
 // Whether a bird can be at this cell without touching rock.
 pub fn Cave.has_room(self, cell: Cell) -> Bool {
+  claim result == every y in -bird_radius..=bird_radius {
+    every x in -bird_radius..=bird_radius {
+      if x * x + y * y <= bird_radius * bird_radius { @is_open(cell + y * width + x) }
+    }
+  }
+
   bird_shape.all(offset => @is_open(offset.from(cell)))
+}
+
+// `part` has a Bool for each cell, which says whether it's included. It's walled off if it's all
+// open air, and has nothing beside it but more of itself, or rock.
+pub spec fn Cave.walls_off(self, part: [Bool]) -> Bool {
+  part.size == cell_count and every cell in 0..cell_count {
+    if part[cell] {
+      @is_open(cell)
+        and @holds(part, cell + 1)
+        and @holds(part, cell - 1)
+        and @holds(part, cell + width)
+        and @holds(part, cell - width)
+    }
+  }
+}
+
+pub spec fn Cave.holds(self, part: [Bool], cell: Int) -> Bool {
+  not @is_open(cell) or part.get(cell) == true
+}
+
+// A bird that fits at a cell is wholly in the same part as that cell.
+pub proof fn Cave.holds_bird(self, part: [Bool], perch: Cell, x: Int, y: Int) {
+  require @walls_off(part) and part[perch] and @has_room(perch)
+  require x.abs() <= bird_radius and y.abs() <= bird_radius
+  require x * x + y * y <= bird_radius * bird_radius
+  claim part.get(perch + y * width + x) == true
+  decreases x.abs() + y.abs()
+
+  if x > 0 {
+    @holds_bird(part, perch, x - 1, y)
+  } else if x < 0 {
+    @holds_bird(part, perch, x + 1, y)
+  } else if y > 0 {
+    @holds_bird(part, perch, x, y - 1)
+  } else if y < 0 {
+    @holds_bird(part, perch, x, y + 1)
+  }
 }
