@@ -61,6 +61,13 @@ pub fn Air.feel(self, perch: Cell) -> List<Int> {
   cave.bird_shape.map(offset => @pressure(offset.from(perch)))
 }
 
+// No ripple has got beyond these cells.
+pub spec fn Air.is_still_outside(self, part: [Bool]) -> Bool {
+  part.size == cell_count and every cell in 0..cell_count {
+    part[cell] or (@pressure(cell) == 0 and @east[cell] == 0 and @south[cell] == 0)
+  }
+}
+
 // ## Rippling
 
 pub fn Air.tick(edit self) {
@@ -74,6 +81,11 @@ pub fn Air.tick(edit self) {
   claim every cell in 0..cell_count {
     @amounts[cell]
       == (old @amounts)[cell] + net_gain(@east, 1, cell) + net_gain(@south, width, cell)
+  }
+
+  // A ripple never gets out of a part that's walled off.
+  claim every part: List<Bool> {
+    if @cave.walls_off(part) and old @is_still_outside(part) { @is_still_outside(part) }
   }
 
   push_flows(@cave.carries, @amounts, edit @east, 1)
@@ -151,6 +163,13 @@ pub fn Air.click(edit self, perch: Cell) {
       and @south[cell] == (old @south)[cell] + tug(@cave, perch, cell, width)
   }
 
+  // It doesn't reach through rock.
+  claim every part: List<Bool> {
+    if @cave.surrounds_bird(part, perch) and old @is_still_outside(part) { @is_still_outside(part) }
+  } by {
+    if @cave.surrounds_bird(part, perch) { tugs_only_inside(@cave, part, perch) }
+  }
+
   tug_flows(@cave, perch, edit @east, 1)
   tug_flows(@cave, perch, edit @south, width)
 }
@@ -181,4 +200,24 @@ fn pull(perch: Cell, cell: Cell) -> i32 {
   (x, y) = (cell % width - perch % width, cell / width - perch / width)
   reach = bird_radius * bird_radius
   i32(max(reach - x * x - y * y, 0).pow(3) * click_pressure / reach.pow(3))
+}
+
+proof fn tugs_only_inside(cave: Cave, part: [Bool], perch: Cell) {
+  require cave.surrounds_bird(part, perch)
+  claim every cell in 0..cell_count {
+    part[cell] or (tug(cave, perch, cell, 1) == 0 and tug(cave, perch, cell, width) == 0)
+  }
+
+  prove every cell in 0..cell_count { part[cell] or pull(perch, cell) == 0 } by {
+    pulls_only_inside(cave, part, perch, cell)
+  }
+}
+
+proof fn pulls_only_inside(cave: Cave, part: [Bool], perch: Cell, cell: Cell) {
+  require cave.surrounds_bird(part, perch)
+  claim part[cell] or pull(perch, cell) == 0
+
+  spec x = cell % width - perch % width
+  spec y = cell / width - perch / width
+  if x * x + y * y < bird_radius * bird_radius { cave.holds_bird(part, perch, x, y) }
 }

@@ -2,7 +2,7 @@
 // it meets.
 import math
 import shading { Vec2, direction, mix, vec2 }
-import ./cave { Cave }
+import ./cave { Cave, bird_shape }
 import ./grid { Cell }
 
 // In cells a second. It's much slower than a ripple, so that its echoes catch up with it.
@@ -31,34 +31,44 @@ pub fn Bird.fly(edit self, cave: Cave, goal: Vec2, seconds: F32) -> Vec2? {
   // A bird that's clear of the rock stays clear of it.
   claim if cave.has_room(old @perch) { cave.has_room(@perch) }
 
+  // It only moves to a cell that it already covered, so it can't jump a wall.
+  claim @perch == old @perch or any offset in bird_shape { @perch == offset.from(old @perch) }
+
+  @fly_within(cave.room_under(@perch), goal, seconds)
+}
+
+// `room` has the cells that it may move to.
+fn Bird.fly_within(edit self, room: [Int], goal: Vec2, seconds: F32) -> Vec2? {
+  claim @perch == old @perch or room.has(@perch)
+
   way = goal - @place
   wanted = way.normalize_or_zero() * min(way.length() * 1.5, top_speed)
   @velocity = @velocity.mix(wanted, seconds * 6)
   @flap(seconds)
 
   ahead = @place + @velocity * seconds
-  if @move_to(cave, ahead) { return none }
+  if @move_to(room, ahead) { return none }
 
   // It keeps its speed along the rock, so that it glances off and doesn't stick.
-  _ = @move_to(cave, vec2(ahead.x, @place.y)) or @move_to(cave, vec2(@place.x, ahead.y))
-  away = way_out(cave, grid.cell_at(ahead)).normalize() else -@velocity.normalize_or_zero()
+  _ = @move_to(room, vec2(ahead.x, @place.y)) or @move_to(room, vec2(@place.x, ahead.y))
+  away = way_out(room, grid.cell_at(ahead)).normalize() else -@velocity.normalize_or_zero()
   @velocity += away * max(rebound - @velocity.dot(away), 0)
   -away
 }
 
 // Returns false if there's no room there.
-fn Bird.move_to(edit self, cave: Cave, place: Vec2) -> Bool {
+fn Bird.move_to(edit self, room: [Int], place: Vec2) -> Bool {
   perch = grid.cell_at(place)
-  if not cave.has_room(perch) { return false }
+  if not room.has(perch) { return false }
   (@place, @perch) = (place, perch)
   true
 }
 
 // Points from a cell that's too near the rock toward those that aren't.
-fn way_out(cave: Cave, blocked: Cell) -> Vec2 {
+fn way_out(room: [Int], blocked: Cell) -> Vec2 {
   var sum = Vec2.zero()
   for cell in grid.cells_around(grid.middle_of(blocked), 2.5) {
-    if cave.has_room(cell) { sum += grid.middle_of(cell) - grid.middle_of(blocked) }
+    if room.has(cell) { sum += grid.middle_of(cell) - grid.middle_of(blocked) }
   }
 
   sum

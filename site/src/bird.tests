@@ -30,6 +30,15 @@ test "it never gets through a thin wall" (x: u8, y: u8) {
   expect bird.place.x < 56 and bird.perch == grid.cell_at(bird.place)
 }
 
+test "it doesn't jump a thin wall even in one long moment" {
+  cave = cave_of([Box { ..hall, right: 60 }, Box { ..hall, left: 61 }])
+  var bird = Bird(cell(55, 100))
+
+  // That would take it 21 cells, to where there's room again.
+  _ = bird.fly(cave, vec2(200, 100.5), 0.5)
+  expect bird.place.x < 56
+}
+
 test "it glances around a round pillar that's in its way" {
   pillar = vec2(120, F32(each(94, 97, 99, 103)))
   cave = Cave(at => hall.has(at) and (grid.middle_of(at) - pillar).length() > 6)

@@ -64,6 +64,17 @@ pub fn Cave.has_room(self, cell: Cell) -> Bool {
   bird_shape.all(offset => @is_open(offset.from(cell)))
 }
 
+// The cells under a bird that it could move to. They're all that it learns by touch.
+pub fn Cave.room_under(self, perch: Cell) -> List<Int> {
+  claim every cell in result {
+    0 <= cell < cell_count
+      and @has_room(cell)
+      and any offset in bird_shape { cell == offset.from(perch) }
+  }
+
+  bird_shape.map(offset => offset.from(perch)).filter(cell => @is_open(cell) and @has_room(cell))
+}
+
 // `part` has a Bool for each cell, which says whether it's included. It's walled off if it's all
 // open air, and has nothing beside it but more of itself, or rock.
 pub spec fn Cave.walls_off(self, part: [Bool]) -> Bool {
@@ -82,9 +93,13 @@ pub spec fn Cave.holds(self, part: [Bool], cell: Int) -> Bool {
   not @is_open(cell) or part.get(cell) == true
 }
 
+pub spec fn Cave.surrounds_bird(self, part: [Bool], perch: Cell) -> Bool {
+  @walls_off(part) and part[perch] and @has_room(perch)
+}
+
 // A bird that fits at a cell is wholly in the same part as that cell.
 pub proof fn Cave.holds_bird(self, part: [Bool], perch: Cell, x: Int, y: Int) {
-  require @walls_off(part) and part[perch] and @has_room(perch)
+  require @surrounds_bird(part, perch)
   require x.abs() <= bird_radius and y.abs() <= bird_radius
   require x * x + y * y <= bird_radius * bird_radius
   claim part.get(perch + y * width + x) == true
@@ -98,5 +113,12 @@ pub proof fn Cave.holds_bird(self, part: [Bool], perch: Cell, x: Int, y: Int) {
     @holds_bird(part, perch, x, y - 1)
   } else if y < 0 {
     @holds_bird(part, perch, x, y + 1)
+  }
+}
+
+pub proof fn Cave.holds_shape(self, part: [Bool], perch: Cell) {
+  require @surrounds_bird(part, perch)
+  claim every offset in bird_shape { part.get(offset.from(perch)) == true } by {
+    @holds_bird(part, perch, offset.x, offset.y)
   }
 }

@@ -47,6 +47,8 @@ pub type World {
   claim every method { @air.amounts.sum() == old @air.amounts.sum() }
   // No part of the bird is ever in rock.
   claim @air.cave.has_room(@bird.perch)
+  // Neither the bird nor its ripples ever get through rock, as into the sealed chamber.
+  claim @layout.reach[@bird.perch] and @air.is_still_outside(@layout.reach)
   // No moth is ever lost, and none appears.
   claim every method { @moths.count() == old @moths.count() }
 
@@ -111,6 +113,7 @@ fn World.fly(edit self) {
     @goal = @pilot.steer(@chart, @bird.place, @moths.quarry(@bird.place) else @nest())
   }
 
+  proof @air.cave.holds_shape(@layout.reach, @bird.perch)
   if @bird.fly(@air.cave, @goal, step_seconds) is some(toward_rock) {
     @pilot.bump(@bird.place, toward_rock)
   }
