@@ -58,6 +58,9 @@ pub fn Air.pressure(self, cell: Int) -> Int {
 // The pressure in each cell that a bird covers, in the order of `bird_shape`. It's all that the
 // bird ever learns from the air.
 pub fn Air.feel(self, perch: Cell) -> List<Int> {
+  claim result.size == cave.bird_shape.size
+  claim every k, offset in cave.bird_shape { result[k] == @pressure(offset.from(perch)) }
+
   cave.bird_shape.map(offset => @pressure(offset.from(perch)))
 }
 

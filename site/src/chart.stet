@@ -53,6 +53,12 @@ pub type Chart { pub readonly arcs: List<Arc>, pub readonly clearness: List<F32>
 pub fn Chart.new() -> Chart { Chart { arcs: [], clearness: List.filled(cell_count, 0) } }
 
 pub fn Chart.paint(edit self, echo: Echo, time: F32) {
+  // It adds this echo's arc and no other.
+  claim @arcs.last() is some(newest) and identical(newest, Arc.of(echo, time))
+  claim every arc in @arcs {
+    identical(arc, Arc.of(echo, time)) or any earlier in old @arcs { identical(arc, earlier) }
+  }
+
   arc = Arc.of(echo, time)
   if @arcs.size >= most_arcs { @forget_faintest() }
   @arcs.push(arc)

@@ -47,6 +47,8 @@ pub type Ear {
 }
   // There's no echo unless some pressure has reached the bird.
   claim @echoes.is_empty() or any reading in @readings { not is_silent(reading.powers) }
+  // Each echo is dated by a tick at which a peak of sound reached the bird.
+  claim every echo in @echoes { had_peak(@readings, echo.tick) }
 
 pub fn Ear.new(origin: Vec2) -> Ear { Ear { origin } }
 
@@ -60,6 +62,22 @@ pub fn Ear.hear(edit self, place: Vec2, before: [Int], after: [Int]) -> List<Ech
   }
 
   claim if @has_felt_nothing() { result.is_empty() }
+
+  // It records just what it's given, and leaves its earlier readings alone.
+  claim identical(@origin, old @origin)
+  claim if old @is_listening() {
+    @readings.last() is some(reading)
+      and identical(@readings, old @readings + [reading])
+      and identical(reading.place, place)
+      and reading.powers == bearings.powers(before, after)
+  } else {
+    identical(self, old self)
+  }
+
+  // It reports each peak of sound once, as soon as that's clear, and nothing else.
+  claim result.is_empty() == not (old @is_listening() and @has_new_peak())
+  claim every echo in result { echo.tick == @readings.size - 1 - margin }
+  claim identical(@echoes, old @echoes + result)
 
   if not @is_listening() { return [] }
   powers = bearings.powers(before, after)
@@ -76,6 +94,29 @@ pub spec fn Ear.has_felt_nothing(self) -> Bool {
   every reading in @readings { is_silent(reading.powers) }
 }
 
+// Whether the latest reading shows that there was a peak, a moment ago.
+pub spec fn Ear.has_new_peak(self) -> Bool { had_peak(@readings, @readings.size - 1 - margin) }
+
+// The click itself doesn't count.
+spec fn had_peak(readings: [Reading], tick: Int) -> Bool {
+  first_clear_tick <= tick < readings.size - margin
+    and any bearing in 0..bearing_count { is_peak(readings, tick, bearing) }
+}
+
+// A peak is loud for its age. Nothing just before it, just after it or beside it is louder, and no
+// sound from elsewhere swamps it.
+spec fn is_peak(readings: [Reading], tick: Int, bearing: Int) -> Bool {
+  require margin <= tick < readings.size - margin and 0 <= bearing < bearing_count
+
+  power = readings[tick].powers[bearing]
+  power * tick >= faintest_echo and every near in tick - margin..=tick + margin {
+    (every other in readings[near].powers { other / 5 <= power })
+      and every beside in bearing - 1..=bearing + 1 {
+        readings[near].powers[beside.floor_mod(bearing_count)] <= power
+      }
+  }
+}
+
 // Bearings wrap around.
 fn Ear.power(self, tick: Int, bearing: Int) -> Int {
   @readings[tick].powers[bearing.floor_mod(bearing_count)]
@@ -84,11 +125,27 @@ fn Ear.power(self, tick: Int, bearing: Int) -> Int {
 // The bearings from which an echo came at this tick. A loud echo spills into other bearings, so
 // whatever has under a fifth of its power is ignored.
 fn Ear.peaks(self, tick: Int) -> List<Int> {
+  proved require first_clear_tick <= tick and tick == @readings.size - 1 - margin
   claim result.is_empty() or not is_silent(@readings[tick].powers)
+  claim result.is_empty() == not had_peak(@readings, tick)
 
   var loudest = 0, peaks = List<Int>()
   for reading in @readings[tick - margin..] { loudest = max(loudest, reading.powers.max() else 0) }
+  prove every near in tick - margin..=tick + margin {
+    every other in @readings[near].powers { other <= loudest }
+  }
+
+  prove loudest == 0 or any near in tick - margin..=tick + margin {
+    any other in @readings[near].powers { other == loudest }
+  }
+
   for bearing, power in @readings[tick].powers {
+    invariant every found in peaks {
+      0 <= found < bearing_count and is_peak(@readings, tick, found)
+    }
+
+    invariant peaks.size > 0 or every done in 0..bearing { not is_peak(@readings, tick, done) }
+
     is_loud = power * tick >= faintest_echo and power >= loudest / 5
     if is_loud and @is_summit(tick, bearing) { peaks.push(bearing) }
   }
@@ -97,6 +154,13 @@ fn Ear.peaks(self, tick: Int) -> List<Int> {
 }
 
 fn Ear.is_summit(self, tick: Int, bearing: Int) -> Bool {
+  proved require margin <= tick < @readings.size - margin and 0 <= bearing < bearing_count
+  claim result == every near in tick - margin..=tick + margin {
+    every beside in bearing - 1..=bearing + 1 {
+      @readings[near].powers[beside.floor_mod(bearing_count)] <= @readings[tick].powers[bearing]
+    }
+  }
+
   for other_tick in tick - margin..=tick + margin {
     for other_bearing in bearing - 1..=bearing + 1 {
       if @power(other_tick, other_bearing) > @power(tick, bearing) { return false }

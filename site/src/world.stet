@@ -1,6 +1,7 @@
 // One cave and all that's in it. Nothing here is on the GPU, so a test can play it without a page.
 import shading { Vec2, direction }
 import ./air { Air }
+import ./bearings
 import ./bird { Bird }
 import ./carving { Layout }
 import ./chart { Arc, Chart }
@@ -49,6 +50,8 @@ pub type World {
   claim @air.cave.has_room(@bird.perch)
   // Neither the bird nor its ripples ever get through rock, as into the sealed chamber.
   claim @layout.reach[@bird.perch] and @air.is_still_outside(@layout.reach)
+  // Only a step paints.
+  claim every pub method except [step] { identical(@chart, old @chart) }
   // No moth is ever lost, and none appears.
   claim every method { @moths.count() == old @moths.count() }
 
@@ -97,6 +100,16 @@ pub fn World.step(edit self) {
   // The map stays as it is unless some pressure has reached the bird since its last click.
   claim if @ear.has_felt_nothing() { identical(@chart, old @chart) }
 
+  // While the bird listens, the ear records the pressure on its body, before and after the tick.
+  claim if @has_listened_since(old self) { @has_recorded_since(old self) }
+
+  // The map changes only when that record shows a peak of sound, and each new arc is an echo's.
+  claim if not (@has_listened_since(old self) and @ear.has_new_peak()) {
+    identical(@chart, old @chart)
+  }
+
+  claim @has_only_added_echoes(old @chart)
+
   @steps += 1
   @fly()
   @moths.step(@air, @bird.place, @time(), step_seconds)
@@ -143,11 +156,33 @@ fn World.is_ready_to_click(self) -> Bool {
 // This is the only way that anything gets onto the map.
 fn World.tick_and_listen(edit self) {
   claim if @ear.has_felt_nothing() { identical(@chart, old @chart) }
+  claim if old @ear.is_listening() { @has_recorded_since(old self) }
+  claim if not (old @ear.is_listening() and @ear.has_new_peak()) { identical(@chart, old @chart) }
+  claim @has_only_added_echoes(old @chart)
 
   before = @air.feel(@bird.perch)
   @air.tick()
   for echo in @ear.hear(grid.middle_of(@bird.perch), before, @air.feel(@bird.perch)) {
     @chart.paint(echo, @time())
     @pilot.heed(Arc.of(echo, @time()))
+  }
+}
+
+spec fn World.has_listened_since(self, earlier: World) -> Bool {
+  earlier.ear.is_listening() or @clicks > earlier.clicks
+}
+
+// The record has one more reading, or has begun again after a click.
+spec fn World.has_recorded_since(self, earlier: World) -> Bool {
+  @ear.readings.last() is some(reading)
+    and (@ear.readings.size == 1 or identical(@ear.readings, earlier.ear.readings + [reading]))
+    and identical(reading.place, grid.middle_of(@bird.perch))
+    and reading.powers == bearings.powers(earlier.air.feel(@bird.perch), @air.feel(@bird.perch))
+}
+
+spec fn World.has_only_added_echoes(self, earlier: Chart) -> Bool {
+  every arc in @chart.arcs {
+    (any kept in earlier.arcs { identical(arc, kept) })
+      or any echo in @ear.echoes { identical(arc, Arc.of(echo, @time())) }
   }
 }

@@ -23,6 +23,28 @@ test "left alone, the bird finds its nest, and most of the walls that it paints 
   expect real > 50 and real * 10 > walls.size * 7
 }
 
+test "in real play, most steps hear no peak and paint nothing, and the rest paint their echoes" {
+  set_time_limit(120s)
+  var world = World(carving.carve(each(1, 2, 3))), loud_steps = 0
+  for _ in 0..1200 {
+    earlier = copy world.chart.arcs
+    world.step()
+    tick = world.ear.readings.size - 7
+    echoes = world.ear.echoes.filter(echo => echo.tick == tick)
+    expect world.chart.arcs == earlier + echoes.map(echo => Arc.of(echo, world.time()))
+    if not echoes.is_empty() { loud_steps += 1 }
+
+    // The way out to an arc and back is as far as a ripple goes in that time.
+    for arc in world.chart.arcs[earlier.size..] {
+      way_out = (arc.middle() - world.ear.origin).length()
+      way_back = (world.ear.readings[tick].place - arc.middle()).length()
+      expect (way_out + way_back - (F32(tick) + 0.5) * 0.657).abs() < 0.1
+    }
+  }
+
+  expect 30 < loud_steps < 120
+}
+
 test "at its nest, the bird stops clicking and daylight spreads" {
   var world = World(layout_of(cave_of([hall]), nest: cell(150, 130)))
   world.send_to(world.nest())
