@@ -52,6 +52,16 @@ pub type Chart { pub readonly arcs: List<Arc>, pub readonly clearness: List<F32>
 
 pub fn Chart.new() -> Chart { Chart { arcs: [], clearness: List.filled(cell_count, 0) } }
 
+pub fn Chart.paint_all(edit self, echoes: [Echo], time: F32) {
+  claim if echoes.is_empty() { identical(self, old self) }
+  claim every arc in @arcs {
+    (any kept in old @arcs { identical(arc, kept) })
+      or any echo in echoes { identical(arc, Arc.of(echo, time)) }
+  }
+
+  for echo in echoes { @paint(echo, time) }
+}
+
 pub fn Chart.paint(edit self, echo: Echo, time: F32) {
   // It adds this echo's arc and no other.
   claim @arcs.last() is some(newest) and identical(newest, Arc.of(echo, time))

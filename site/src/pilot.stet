@@ -34,6 +34,10 @@ fn nearest(place: Vec2) -> Waypoint {
 
 // ## Learning
 
+pub fn Pilot.heed_all(edit self, arcs: [Arc]) {
+  for arc in arcs { @heed(arc) }
+}
+
 // A wall needs a wide berth, and there's probably more rock behind it. Only an arc's middle is
 // trusted, since its ends often reach across the mouth of a tunnel. From far off, the two sides of
 // a mouth can even sound like one wall between them.

@@ -24,7 +24,7 @@ spec fn share(one: Cave, other: Cave, part: [Bool]) -> Bool {
   }
 }
 
-spec fn are_alike(one: Air, other: Air, part: [Bool]) -> Bool {
+pub spec fn are_alike(one: Air, other: Air, part: [Bool]) -> Bool {
   share(one.cave, other.cave, part) and every cell in 0..cell_count {
     if part[cell] {
       one.amounts[cell] == other.amounts[cell]

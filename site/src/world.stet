@@ -6,10 +6,13 @@ import ./bird { Bird }
 import ./carving { Layout }
 import ./chart { Arc, Chart }
 import ./ear { Ear }
-import ./grid
+import ./grid { Cell }
 import ./moths { Moths }
 import ./pilot { Pilot }
 import ./survey
+import ./walled_off
+
+part two_worlds
 
 // The air takes one tick in each step.
 pub const steps_per_second = 120
@@ -110,6 +113,14 @@ pub fn World.step(edit self) {
 
   claim @has_only_added_echoes(old @chart)
 
+  // Nothing goes into that but the time, the bird's perch and what it feels there.
+  claim @steps == old @steps + 1
+    and @has_mapped(
+      if @clicks == old @clicks { old @ear } else { Ear(grid.middle_of(@bird.perch)) },
+      old @chart,
+      old @air,
+    )
+
   @steps += 1
   @fly()
   @moths.step(@air, @bird.place, @time(), step_seconds)
@@ -159,13 +170,13 @@ fn World.tick_and_listen(edit self) {
   claim if old @ear.is_listening() { @has_recorded_since(old self) }
   claim if not (old @ear.is_listening() and @ear.has_new_peak()) { identical(@chart, old @chart) }
   claim @has_only_added_echoes(old @chart)
+  claim @has_mapped(old @ear, old @chart, old @air)
 
   before = @air.feel(@bird.perch)
   @air.tick()
-  for echo in @ear.hear(grid.middle_of(@bird.perch), before, @air.feel(@bird.perch)) {
-    @chart.paint(echo, @time())
-    @pilot.heed(Arc.of(echo, @time()))
-  }
+  echoes = @ear.hear(grid.middle_of(@bird.perch), before, @air.feel(@bird.perch))
+  @chart.paint_all(echoes, @time())
+  @pilot.heed_all(echoes.map(echo => Arc.of(echo, @time())))
 }
 
 spec fn World.has_listened_since(self, earlier: World) -> Bool {
@@ -185,4 +196,26 @@ spec fn World.has_only_added_echoes(self, earlier: Chart) -> Bool {
     (any kept in earlier.arcs { identical(arc, kept) })
       or any echo in @ear.echoes { identical(arc, Arc.of(echo, @time())) }
   }
+}
+
+spec fn World.has_mapped(self, ear: Ear, chart: Chart, earlier: Air) -> Bool {
+  perch = @bird.perch
+  identical(
+    mapped(ear, chart, perch, earlier.feel(perch), @air.feel(perch), @time()),
+    some((@ear, @chart)),
+  )
+}
+
+// What becomes of an ear and a map in one tick. It isn't given the cave.
+fn mapped(
+  take ear: Ear,
+  take chart: Chart,
+  perch: Cell,
+  before: [Int],
+  after: [Int],
+  time: F32,
+) -> (Ear, Chart)? {
+  echoes = ear.hear(grid.middle_of(perch), before, after)
+  chart.paint_all(echoes, time)
+  (ear, chart)
 }
