@@ -38,7 +38,7 @@ pub fn Bird.fly(edit self, cave: Cave, goal: Vec2, seconds: F32) -> Vec2? {
 }
 
 // `room` has the cells that it may move to.
-fn Bird.fly_within(edit self, room: [Int], goal: Vec2, seconds: F32) -> Vec2? {
+fn Bird.fly_within(edit self, room: [Cell?], goal: Vec2, seconds: F32) -> Vec2? {
   claim @perch == old @perch or room.has(@perch)
 
   way = goal - @place
@@ -57,7 +57,7 @@ fn Bird.fly_within(edit self, room: [Int], goal: Vec2, seconds: F32) -> Vec2? {
 }
 
 // Returns false if there's no room there.
-fn Bird.move_to(edit self, room: [Int], place: Vec2) -> Bool {
+fn Bird.move_to(edit self, room: [Cell?], place: Vec2) -> Bool {
   perch = grid.cell_at(place)
   if not room.has(perch) { return false }
   (@place, @perch) = (place, perch)
@@ -65,7 +65,7 @@ fn Bird.move_to(edit self, room: [Int], place: Vec2) -> Bool {
 }
 
 // Points from a cell that's too near the rock toward those that aren't.
-fn way_out(room: [Int], blocked: Cell) -> Vec2 {
+fn way_out(room: [Cell?], blocked: Cell) -> Vec2 {
   var sum = Vec2.zero()
   for cell in grid.cells_around(grid.middle_of(blocked), 2.5) {
     if room.has(cell) { sum += grid.middle_of(cell) - grid.middle_of(blocked) }

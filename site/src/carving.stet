@@ -39,7 +39,12 @@ pub type Layout {
   claim @cave.walls_off(@reach) and @reach[@start] and not @reach[grid.cell_at(@sealed_chamber)]
 
 // A cave that's shaped by hand.
-pub fn Layout.new(take depths: List<F32>, start: Cell, nest: Cell) -> Layout {
+pub fn Layout.new(
+  take depths: List<F32>,
+  start: Cell,
+  nest: Cell,
+  take chambers: List<Vec2> = [],
+) -> Layout {
   require depths.size == cell_count
   require every cell in 0..cell_count { not (grid.is_on_border(cell) and depths[cell] < 0) }
 
@@ -50,7 +55,7 @@ pub fn Layout.new(take depths: List<F32>, start: Cell, nest: Cell) -> Layout {
     depths,
     start,
     nest,
-    chambers: [],
+    chambers,
     sealed_chamber: grid.middle_of(0),
     reach: proof_only(reached(drafts)),
   }

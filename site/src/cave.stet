@@ -64,15 +64,17 @@ pub fn Cave.has_room(self, cell: Cell) -> Bool {
   bird_shape.all(offset => @is_open(offset.from(cell)))
 }
 
-// The cells under a bird that it could move to. They're all that it learns by touch.
-pub fn Cave.room_under(self, perch: Cell) -> List<Int> {
-  claim every cell in result {
-    0 <= cell < cell_count
-      and @has_room(cell)
-      and any offset in bird_shape { cell == offset.from(perch) }
-  }
+// Each cell under a bird, or none if it couldn't move there. That's all that it learns by touch.
+pub fn Cave.room_under(self, perch: Cell) -> List<Cell?> {
+  claim result.size == bird_shape.size
+  claim every k, offset in bird_shape { result[k] == @if_roomy(offset.from(perch)) }
 
-  bird_shape.map(offset => offset.from(perch)).filter(cell => @is_open(cell) and @has_room(cell))
+  bird_shape.map(offset => @if_roomy(offset.from(perch)))
+}
+
+fn Cave.if_roomy(self, at: Int) -> Cell? {
+  cell = try Cell.of(at)
+  if @has_room(cell) { cell } else { none }
 }
 
 // `part` has a Bool for each cell, which says whether it's included. It's walled off if it's all

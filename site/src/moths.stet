@@ -48,7 +48,16 @@ pub fn Moths.step(edit self, around: Air, bird: Vec2, time: F32, seconds: F32) {
   // A moth is either free or caught, and none is ever lost.
   claim @count() == old @count()
 
-  for edit moth in @free { moth.flutter_in(around, time, seconds) }
+  @react(@pressures(around, time), bird, time, seconds)
+}
+
+// The pressure on each free moth, which is all that they get from the air.
+pub fn Moths.pressures(self, around: Air, time: F32) -> List<Int> {
+  @free.map(moth => around.pressure(grid.cell_at(moth.place_at(time))))
+}
+
+fn Moths.react(edit self, pressures: [Int], bird: Vec2, time: F32, seconds: F32) {
+  for k, edit moth in @free { moth.flutter_in(pressures[k], time, seconds) }
   if @free.find_where(moth => (moth.place - bird).length() < catching_distance) is some(k) {
     @caught.push(Moth { ..@free.remove(k), glow: 1 })
   }
@@ -65,10 +74,14 @@ pub fn Moths.follow(edit self, head: Vec2, seconds: F32) {
   }
 }
 
-fn Moth.flutter_in(edit self, around: Air, time: F32, seconds: F32) {
+fn Moth.place_at(self, time: F32) -> Vec2 {
   beat = time + @phase
-  @place = @haunt + (direction(beat * 0.7) * 0.65 + direction(beat * -2.3) * 0.35) * flutter
-  shaken = F32(around.pressure(grid.cell_at(@place)).abs()) / startling_pressure
+  @haunt + (direction(beat * 0.7) * 0.65 + direction(beat * -2.3) * 0.35) * flutter
+}
+
+fn Moth.flutter_in(edit self, pressure: Int, time: F32, seconds: F32) {
+  @place = @place_at(time)
+  shaken = F32(pressure.abs()) / startling_pressure
   @glow = max(@glow - seconds * 0.3, saturate(shaken).powi(2))
   if @glow > 0.6 { @is_noticed = true }
 }

@@ -2,6 +2,7 @@
 // has brushed against, so a gap in the map can lure it into a wall, and a ghost can turn it back.
 import shading { Vec2, smoothstep, vec2 }
 import ./chart { Arc, Chart }
+import ./ear { Echo }
 import ./grid
 
 // It plans over a lattice of waypoints that are this many cells apart.
@@ -34,8 +35,8 @@ fn nearest(place: Vec2) -> Waypoint {
 
 // ## Learning
 
-pub fn Pilot.heed_all(edit self, arcs: [Arc]) {
-  for arc in arcs { @heed(arc) }
+pub fn Pilot.heed_all(edit self, echoes: [Echo], time: F32) {
+  for echo in echoes { @heed(Arc.of(echo, time)) }
 }
 
 // A wall needs a wide berth, and there's probably more rock behind it. Only an arc's middle is

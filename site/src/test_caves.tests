@@ -36,6 +36,18 @@ pub fn echoes_in(cave: Cave, drift: Vec2 = Vec2.zero()) -> List<Echo> {
   ear.echoes
 }
 
+// The same cave, but with solid rock where its sealed chamber was.
+pub fn without_sealed_chamber(layout: Layout) -> Layout {
+  is_near = carving.distances_from(grid.cell_at(layout.sealed_chamber), at => layout.depths[at] < 3)
+  depths = List<F32>.filled_by(grid.cell_count, at => if is_near[at] is none {
+    layout.depths[at]
+  } else {
+    3
+  })
+
+  Layout(depths, start: layout.start, nest: layout.nest, chambers: layout.chambers)
+}
+
 // The bird starts at (130, 130).
 pub fn layout_of(cave: Cave, nest: Cell = cell(230, 230)) -> Layout {
   depths = List<F32>.filled_by(grid.cell_count, at => if cave.is_open(at) { -1 } else { 1 })

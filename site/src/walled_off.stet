@@ -35,7 +35,7 @@ pub spec fn are_alike(one: Air, other: Air, part: [Bool]) -> Bool {
 }
 
 // These return optionals so that a claim can speak of just the calls that return.
-fn ticked(before: Air) -> Air? {
+pub fn ticked(before: Air) -> Air? {
   var after = before
   after.tick()
   after

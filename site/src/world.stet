@@ -123,8 +123,7 @@ pub fn World.step(edit self) {
 
   @steps += 1
   @fly()
-  @moths.step(@air, @bird.place, @time(), step_seconds)
-  @moths.follow(@head_of_moths(), step_seconds)
+  @move_moths()
   @notice_nest()
   if @is_ready_to_click() { @click() }
   @tick_and_listen()
@@ -141,6 +140,11 @@ fn World.fly(edit self) {
   if @bird.fly(@air.cave, @goal, step_seconds) is some(toward_rock) {
     @pilot.bump(@bird.place, toward_rock)
   }
+}
+
+fn World.move_moths(edit self) {
+  @moths.step(@air, @bird.place, @time(), step_seconds)
+  @moths.follow(@head_of_moths(), step_seconds)
 }
 
 // The catch follows the bird home, and then circles the chicks.
@@ -176,7 +180,7 @@ fn World.tick_and_listen(edit self) {
   @air.tick()
   echoes = @ear.hear(grid.middle_of(@bird.perch), before, @air.feel(@bird.perch))
   @chart.paint_all(echoes, @time())
-  @pilot.heed_all(echoes.map(echo => Arc.of(echo, @time())))
+  @pilot.heed_all(echoes, @time())
 }
 
 spec fn World.has_listened_since(self, earlier: World) -> Bool {

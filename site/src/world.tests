@@ -1,4 +1,4 @@
-import ./test_caves { Box, cave_of, cell, hall, layout_of }
+import ./test_caves { Box, cave_of, cell, hall, layout_of, without_sealed_chamber }
 
 fn run_for(edit world: World, seconds: Int) {
   for _ in 0..seconds * steps_per_second { world.step() }
@@ -82,4 +82,22 @@ test "a sealed chamber leaves no trace on the map, but one with a doorway does" 
   expect alone.arcs.size > 10
   expect chart_beside([chamber]) == alone
   expect chart_beside([chamber, doorway]).arcs.any(arc => (arc.middle().x - 170).abs() < 2)
+}
+
+// This also shows that real caves meet the conditions of `start_as_twins`.
+test "a carved cave is mapped the same when its sealed chamber is filled in" {
+  set_time_limit(120s)
+  layout = carving.carve(each(1, 2, 3))
+  filled = without_sealed_chamber(layout)
+  sealed = grid.cell_at(layout.sealed_chamber)
+  expect layout.cave.is_open(sealed) and not filled.cave.is_open(sealed)
+  for at, distance in carving.distances_from(layout.start, at => layout.cave.is_open(at)) {
+    expect distance is none or layout.cave.carries[at] == filled.cave.carries[at]
+  }
+
+  var one = World(layout), other = World(filled)
+  expect one.moths == other.moths
+  run_for(edit one, 5)
+  run_for(edit other, 5)
+  expect one.chart.arcs.size > 10 and one.chart == other.chart
 }
