@@ -4,11 +4,25 @@ import gpu
 import graphics
 import widgets/shortcuts
 import widgets/tooltips
+import ./carving { Sketch }
 import ./controls
 import ./drawing/picture
 import ./game { Game }
 import ./hud
 import ./report { Recording, Report }
+
+// A test can give the page a first cave of its own, to see what's drawn of it.
+pub port FirstCave {
+  sketch() -> Sketch?
+}
+
+data Carved {}
+
+Carved is FirstCave {
+  fn sketch(self) -> Sketch? { none }
+}
+
+with FirstCave = Carved {}
 
 var screen: HTMLCanvasElement? = none
 var has_gpu: Bool? = none
@@ -32,7 +46,7 @@ task find_gpu {
 task play {
   run while @screen is some(canvas)
 
-  var game = Game(1), last_frame = await Window.next_frame()
+  var game = Game(1, sketch: FirstCave.sketch()), last_frame = await Window.next_frame()
   loop {
     now = await Window.next_frame()
     seconds = F32(now - replace(edit last_frame, now)) / 1000

@@ -1,8 +1,10 @@
 import shading { vec2 }
-import test_tabs { BrowserTab, becomes_true, css, open_blank_tab, role, wait }
+import test_tabs { BrowserTab, TestColor, becomes_true, css, open_blank_tab, role, wait }
+import ./carving { Sketch }
 import ./game { Settings }
 import ./grid
-import ./test_pages { hue_at, hues_at, look, open_cave, play }
+import ./test_caves { Box, sketch_of, without_sealed_chamber }
+import ./test_pages { hue_at, hues_at, look, open_cave, open_window, play }
 
 with test_tabs
 
@@ -234,4 +236,100 @@ test "at home, daylight shows the sealed chamber, and the page says how the flig
   tab.click("Fly on")
   wait(50ms)
   expect figures(tab)[0] == "Cave 7" and not tab.is_visible("Fly on")
+}
+
+// ## What the picture mustn't give away
+
+// Each tab that's opened gets the next of these.
+type Sketches { waiting: List<Sketch?> }
+
+Sketches is FirstCave {
+  fn sketch(edit self) -> Sketch? { @waiting.remove(0) }
+}
+
+// Draws a frame in each tab, and compares the pixels in a box. It also expects the box to show
+// something, since two blank pictures would agree.
+fn differing_pixels(one: BrowserTab, other: BrowserTab, box: Box) -> Int {
+  for tab in [one, other] { tab.set_gpu_drawing(true) }
+  wait(1s * 2 / 60)
+  for tab in [one, other] { tab.set_gpu_drawing(false) }
+  (ours, theirs) = (pixels_in(one, box), pixels_in(other, box))
+  expect ours.any(pixel => max(pixel.r, pixel.b) > 100)
+  var count = 0
+  for k, pixel in ours {
+    if pixel != theirs[k] { count += 1 }
+  }
+
+  count
+}
+
+fn pixels_in(tab: BrowserTab, box: Box) -> List<TestColor> {
+  var pixels = List<TestColor>()
+  for y in box.top..box.bottom {
+    for x in box.left..box.right { pixels.push(tab.color_at(css("canvas"), F64(x), F64(y))) }
+  }
+
+  pixels
+}
+
+fn show_rock(tabs: [BrowserTab]) {
+  for tab in tabs { tab.press("r") }
+  wait(500ms)
+}
+
+test "in the dark, no pixel of the whole cave depends on its sealed chamber"
+    with FirstCave = Sketches { waiting: [none, without_sealed_chamber(carving.carve(1))] } {
+  set_time_limit(8m)
+  whole = Box { left: 0, top: 0, right: 80, bottom: 50 }
+  (one, other) = (open_window(whole.right, whole.bottom), open_window(whole.right, whole.bottom))
+  wait(50ms)
+  for tab in [one, other] { tab.press("m") }
+  wait(3s)
+  expect differing_pixels(one, other, whole) == 0
+
+  show_rock([one, other])
+  expect differing_pixels(one, other, whole) > 20
+}
+
+// The bird starts in this room, 15 cells from its east wall.
+const room = Box { left: 105, top: 100, right: 145, bottom: 190 }
+
+// A window of 432 by 270 has two pixels to a cell, and this runs across it, through the bird.
+const strip = Box { left: 0, top: 134, right: 432, bottom: 136 }
+
+const next_door = Box { left: 146, top: 110, right: 170, bottom: 180 }
+
+test "neither a ripple nor its arc shows a chamber that's one cell behind the wall"
+    with FirstCave = Sketches { waiting: [sketch_of([room, next_door]), sketch_of([room])] } {
+  set_time_limit(8m)
+  (one, other) = (open_window(432, 270), open_window(432, 270))
+
+  // The ripple is at the wall.
+  wait(180ms)
+  expect differing_pixels(one, other, strip) == 0
+
+  wait(600ms)
+  expect figures(one)[2] != "0 arcs"
+  expect differing_pixels(one, other, strip) == 0
+
+  show_rock([one, other])
+  expect differing_pixels(one, other, strip) > 50
+}
+
+const tunnel = Box { left: 25, top: 120, right: 110, bottom: 141 }
+const tunnel_end = Box { left: 25, top: 80, right: 50, bottom: 180 }
+
+test "an open chamber doesn't show before a ripple has reached it"
+    with FirstCave = Sketches {
+      waiting: [sketch_of([room, tunnel, tunnel_end]), sketch_of([room, tunnel])],
+    } {
+  set_time_limit(8m)
+  (one, other) = (open_window(108, 68), open_window(108, 68))
+  west = Box { left: 0, top: 14, right: 56, bottom: 36 }
+  wait(550ms)
+  expect figures(one)[2] != "0 arcs"
+  expect differing_pixels(one, other, west) == 0
+
+  show_rock([one, other])
+  expect differing_pixels(one, other, west) > 50
 }

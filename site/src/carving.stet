@@ -38,18 +38,18 @@ pub type Layout {
   // Unbroken rock lies between the start and the sealed chamber.
   claim @cave.walls_off(@reach) and @reach[@start] and not @reach[grid.cell_at(@sealed_chamber)]
 
-// A cave that's shaped by hand.
-pub fn Layout.new(
-  take depths: List<F32>,
-  start: Cell,
-  nest: Cell,
-  take chambers: List<Vec2> = [],
-) -> Layout {
-  require depths.size == cell_count
-  require every cell in 0..cell_count { not (grid.is_on_border(cell) and depths[cell] < 0) }
+// A cave that's shaped by hand. Moths live around the middles of its `chambers`.
+pub data Sketch { depths: List<F32>, start: Cell, nest: Cell, chambers: List<Vec2> = [] }
 
+pub fn Layout.new(take sketch: Sketch) -> Layout {
+  require sketch.depths.size == cell_count
+  require every cell in 0..cell_count { not (grid.is_on_border(cell) and sketch.depths[cell] < 0) }
+
+  Sketch { depths, start, nest, chambers } = take sketch
   cave = Cave(cell => depths[cell] < 0)
   drafts = drafts_from(start, cave)
+
+  // No chamber has crystals, since the first cell is rock.
   Layout {
     cave,
     depths,

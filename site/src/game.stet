@@ -1,7 +1,7 @@
 // One cave after another, with the camera and what the player has chosen.
 import shading { Camera2d, Vec2, saturate }
 import ./camera { Camera }
-import ./carving
+import ./carving { Layout, Sketch }
 import ./world { World, step_seconds }
 
 // A bird that's flying by itself rests this long at its nest, and then starts on the next cave.
@@ -28,8 +28,9 @@ pub type Game {
   unspent: F32 = step_seconds / 4,
 }
 
-pub fn Game.new(number: Int) -> Game {
-  world = World(carving.carve(number))
+// The cave is carved from its number, unless there's a sketch of it.
+pub fn Game.new(number: Int, take sketch: Sketch? = none) -> Game {
+  world = World(if sketch is some(given) { Layout(given) } else { carving.carve(number) })
   Game { number, camera: Camera(world.bird.place), world }
 }
 

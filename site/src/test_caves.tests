@@ -1,7 +1,7 @@
 // Plain caves whose echoes can be worked out by hand.
 import shading { Vec2 }
 import ./air { Air }
-import ./carving { Layout }
+import ./carving { Layout, Sketch }
 import ./cave { Cave }
 import ./ear { Ear, Echo }
 import ./grid { Cell, width }
@@ -36,8 +36,25 @@ pub fn echoes_in(cave: Cave, drift: Vec2 = Vec2.zero()) -> List<Echo> {
   ear.echoes
 }
 
+// Its depths are true distances from the walls, as a carved cave's roughly are.
+pub fn sketch_of(rooms: [Box]) -> Sketch {
+  depths = List.filled_by(
+    grid.cell_count,
+    at => rooms.map(room => room.distance(grid.middle_of(at))).min() else never,
+  )
+  Sketch { depths, start: cell(130, 130), nest: cell(130, 110) }
+}
+
+// It's negative inside.
+fn Box.distance(self, place: Vec2) -> F32 {
+  max(
+    max(F32(@left) - place.x, place.x - F32(@right)),
+    max(F32(@top) - place.y, place.y - F32(@bottom)),
+  )
+}
+
 // The same cave, but with solid rock where its sealed chamber was.
-pub fn without_sealed_chamber(layout: Layout) -> Layout {
+pub fn without_sealed_chamber(layout: Layout) -> Sketch {
   is_near = carving.distances_from(grid.cell_at(layout.sealed_chamber), at => layout.depths[at] < 3)
   depths = List<F32>.filled_by(grid.cell_count, at => if is_near[at] is none {
     layout.depths[at]
@@ -45,11 +62,11 @@ pub fn without_sealed_chamber(layout: Layout) -> Layout {
     3
   })
 
-  Layout(depths, start: layout.start, nest: layout.nest, chambers: layout.chambers)
+  Sketch { depths, start: layout.start, nest: layout.nest, chambers: layout.chambers }
 }
 
 // The bird starts at (130, 130).
 pub fn layout_of(cave: Cave, nest: Cell = cell(230, 230)) -> Layout {
   depths = List<F32>.filled_by(grid.cell_count, at => if cave.is_open(at) { -1 } else { 1 })
-  Layout(depths, start: cell(130, 130), nest: nest)
+  Layout(Sketch { depths, start: cell(130, 130), nest })
 }

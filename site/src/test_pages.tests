@@ -7,12 +7,17 @@ const window: Vec2 = shading.vec2(800, 500)
 
 // Drawing is slow without a real GPU, so it's off until a test looks.
 pub fn open_cave() -> BrowserTab {
+  tab = open_window(800, 500)
+  wait(50ms)
+  tab
+}
+
+pub fn open_window(width: Int, height: Int) -> BrowserTab {
   tab = open_blank_tab()
   tab.add_gpu()
-  tab.resize(800, 500)
+  tab.resize(width, height)
   tab.visit("/")
   tab.set_gpu_drawing(false)
-  wait(50ms)
   tab
 }
 

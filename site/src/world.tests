@@ -88,7 +88,7 @@ test "a sealed chamber leaves no trace on the map, but one with a doorway does" 
 test "a carved cave is mapped the same when its sealed chamber is filled in" {
   set_time_limit(120s)
   layout = carving.carve(each(1, 2, 3))
-  filled = without_sealed_chamber(layout)
+  filled = Layout(without_sealed_chamber(layout))
   sealed = grid.cell_at(layout.sealed_chamber)
   expect layout.cave.is_open(sealed) and not filled.cave.is_open(sealed)
   for at, distance in carving.distances_from(layout.start, at => layout.cave.is_open(at)) {

@@ -10,8 +10,12 @@ import ../world { World }
 const grid_size: Vec2 = vec2(F32(grid.width), F32(grid.height))
 
 // `pressure` is 1.0 at the heart of a click, and `depth` is how far into the rock this place is.
-// `clearness` is the map's.
-pub data Sample { pressure: F32, depth: F32, clearness: F32 }
+// `clearness` is the map's. `stirred_depth` is the depth where the air has been stirred, and takes
+// all else for rock, so it's safe to draw from in the dark.
+pub data Sample { pressure: F32, depth: F32, clearness: F32, stirred_depth: F32 }
+
+// About how deep the first cell of a wall is.
+const wall_depth: F32 = 0.6
 
 pub type Fields { texture: g.Texture }
 
@@ -23,8 +27,9 @@ pub fn Fields.new(edit frame: g.Frame, world: World) -> Fields {
     pass.fill_with_alpha(:replace, pixel => {
       cell = grid.cell_at(vec2(pixel.x, pixel.y))
       (amount, depth) = (amounts.items()[cell], depths.items()[cell])
-      pressure = if depth < 0 { (F32(amount) - air.calm) / air.click_pressure } else { 0 }
-      rgba(pressure, depth, clearness.items()[cell], 0)
+      is_stirred = depth < 0 and amount != air.calm
+      pressure = if is_stirred { (F32(amount) - air.calm) / air.click_pressure } else { 0 }
+      rgba(pressure, depth, clearness.items()[cell], if is_stirred { depth } else { wall_depth })
     })
   })
 
@@ -46,6 +51,7 @@ pub fn Fields.at(self, place: Vec2) -> Sample {
     pressure: texel.r,
     depth: texel.g + beyond,
     clearness: texel.b * saturate(1 - beyond / 4),
+    stirred_depth: texel.a,
   }
 }
 

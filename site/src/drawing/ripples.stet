@@ -12,7 +12,8 @@ pub fn glow(here: Sample, place: Vec2, stage: Stage) -> Rgb {
   (surplus, lack) = (brightness(here.pressure), brightness(-here.pressure))
   crest = faint_crest.mix(strong_crest, smoothstep(0.1, 1.4, surplus)) * surplus
   air = crest + trough * (lack * 0.35)
-  (air + lit_dust * (dust(place, stage) * (surplus + lack))) * smoothstep(0.2, -0.8, here.depth)
+  (air + lit_dust * (dust(place, stage) * (surplus + lack)))
+    * smoothstep(0.2, -0.8, here.stirred_depth)
 }
 
 // An echo has a fiftieth of a click's pressure, so this lifts weak ripples and tames strong ones.
