@@ -49,6 +49,7 @@ pub fn Arc.sideways(self, place: Vec2) -> F32 {
 // `clearness` goes from 0.0 toward 1.0 as more echoes show that a cell is open air.
 pub type Chart { pub readonly arcs: List<Arc>, pub readonly clearness: List<F32> }
   where clearness.size == cell_count
+  claim @arcs.size <= most_arcs
 
 pub fn Chart.new() -> Chart { Chart { arcs: [], clearness: List.filled(cell_count, 0) } }
 

@@ -101,3 +101,48 @@ test "a carved cave is mapped the same when its sealed chamber is filled in" {
   run_for(edit other, 5)
   expect one.chart.arcs.size > 10 and one.chart == other.chart
 }
+
+// ## Rough play
+// The proofs cover only the calls that return, so these look for panics, and for floats gone wrong.
+
+const closet = Box { left: 120, top: 122, right: 143, bottom: 140 }
+
+fn expect_sound(world: World) {
+  expect closet.has(world.bird.perch)
+    and (world.bird.place - grid.middle_of(world.bird.perch)).length() < 1
+  expect world.bird.velocity.length() < 20 and (world.bird.facing.length() - 1).abs() < 0.01
+  expect world.chart.arcs.all(arc => 5 < arc.radius < 50 and 0 < arc.strength <= 1)
+  expect world.chart.clearness.all(clearness => 0 <= clearness <= 1)
+}
+
+// A drag can go on far outside the window.
+type Input = point(x: i16, y: i16) | release | click
+type Inputs = List<Input> where it.size <= 6
+
+test "no input breaks a world" (inputs: Inputs) {
+  set_time_limit(4m)
+  var world = World(layout_of(cave_of([closet])))
+  for input in inputs {
+    match input {
+      :point(x, y) => world.send_to(world.bird.place + shading.vec2(F32(x), F32(y)))
+      :release => world.let_go()
+      :click => world.ask_for_click()
+    }
+
+    for _ in 0..steps_to_draw_breath { world.step() }
+    expect_sound(world)
+  }
+}
+
+test "a bird can click as fast as it's able, while it presses into a corner" {
+  set_time_limit(120s)
+  var world = World(layout_of(cave_of([closet])))
+  world.send_to(shading.vec2(-5000, -5000))
+  for _ in 0..10 * steps_per_second {
+    world.ask_for_click()
+    world.step()
+  }
+
+  expect world.clicks == 30 and not world.chart.arcs.is_empty()
+  expect_sound(world)
+}
