@@ -179,9 +179,17 @@ fn sculpt(hollows: [Capsule], pillars: [Capsule], grain: Vec2) -> List<F32> {
       for pillar in pillars { depth = max(depth, -pillar.distance(place)) }
     }
 
-    prove if grid.is_on_border(cell) { distance_to_border(place) <= 1 }
-    max(depth + (noise(place / 9 + grain) - 0.5) * 4, 4 - distance_to_border(place))
+    closed_in(depth + (noise(place / 9 + grain) - 0.5) * 4, cell)
   })
+}
+
+// No hollow comes within four cells of the grid's edge.
+fn closed_in(depth: F32, cell: Cell) -> F32 {
+  claim not (grid.is_on_border(cell) and result < 0)
+
+  to_border = distance_to_border(grid.middle_of(cell))
+  prove if grid.is_on_border(cell) { to_border <= 1 }
+  max(depth, 4 - to_border)
 }
 
 fn distance_to_border(place: Vec2) -> F32 {
