@@ -211,11 +211,6 @@ pub fn distances_from(start: Cell, passes: fn(Cell) -> Bool) -> List<Int?> {
   distances[start] = 0
   frontier.push_back((start, 0))
   while frontier.pop_front() is some((cell, distance)) {
-    invariant distances.size == cell_count and distances[start] is not none
-    invariant every other in 0..cell_count {
-      if distances[other] is not none { other == start or passes(other) }
-    }
-
     invariant every other in 0..cell_count {
       if distances[other] is not none {
         has_spread(distances, other, passes)
@@ -224,7 +219,6 @@ pub fn distances_from(start: Cell, passes: fn(Cell) -> Bool) -> List<Int?> {
     }
 
     for k, stride in strides {
-      invariant distances.size == cell_count and distances[start] is not none
       invariant every other in 0..cell_count {
         if distances[other] is not none { other == start or passes(other) }
       }

@@ -140,10 +140,6 @@ fn Ear.peaks(self, tick: Int) -> List<Int> {
   }
 
   for bearing, power in @readings[tick].powers {
-    invariant every found in peaks {
-      0 <= found < bearing_count and is_peak(@readings, tick, found)
-    }
-
     invariant peaks.size > 0 or every done in 0..bearing { not is_peak(@readings, tick, done) }
 
     is_loud = power * tick >= faintest_echo and power >= loudest / 5

@@ -14,6 +14,7 @@ pub fn is_on_border(cell: Cell) -> Bool {
 
 pub fn middle_of(cell: Cell) -> Vec2 {
   claim cell_at(result) == cell by {
+    // That's so of its column, and of its row.
     rounds_down(cell % width, width - 1)
     rounds_down(cell / width, height - 1)
   }

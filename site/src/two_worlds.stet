@@ -90,6 +90,7 @@ proof fn twins_step(one: World, other: World) {
   require are_twins(one, other)
   claim if stepped(one) is some(a) and stepped(other) is some(b) { are_twins(a, b) }
 
+  // Both steps come apart into the same phases.
   step_has_phases(one)
   step_has_phases(other)
   twins_go_through_phases(one, other)
@@ -114,7 +115,6 @@ proof fn twins_go_through_phases(one: World, other: World) {
     if fluttered(a1) is some(a2) and fluttered(b1) is some(b2) {
       twins_notice(a2, b2)
       if noticed(a2) is some(a3) and noticed(b2) is some(b3) {
-        prove a3.is_ready_to_click() == b3.is_ready_to_click()
         twins_listen(a3, b3)
         twins_click(a3, b3)
         if clicked(a3) is some(a4) and clicked(b3) is some(b4) { twins_listen(a4, b4) }
@@ -149,11 +149,6 @@ fn listened(take world: World) -> World? {
   world
 }
 
-proof fn same_pressures(one: World, other: World) {
-  require are_twins(one, other)
-  claim every cell: Int { one.air.pressure(cell) == other.air.pressure(cell) }
-}
-
 proof fn same_room_at(one: World, other: World, cell: Cell) {
   require are_twins(one, other) and one.layout.reach[cell]
   claim one.air.cave.has_room(cell) == other.air.cave.has_room(cell)
@@ -185,7 +180,6 @@ proof fn twins_flutter(one: World, other: World) {
   require are_twins(one, other)
   claim if fluttered(one) is some(a) and fluttered(other) is some(b) { are_twins(a, b) }
 
-  same_pressures(one, other)
   prove one.moths.pressures(one.air, one.time()) == one.moths.pressures(other.air, one.time())
 }
 
