@@ -31,6 +31,14 @@ pub type Air {
   claim every cell in 0..cell_count { @cave.is_open(cell) or @amounts[cell] == 0 }
   // Nothing flows into rock or out of it.
   claim stops_at_rock(@cave, @east, 1) and stops_at_rock(@cave, @south, width)
+  // Air only ever moves by those flows, so it can't skip over rock.
+  claim every method {
+    identical(@cave, old @cave)
+      and (@amounts == old @amounts or every cell in 0..cell_count {
+        @amounts[cell]
+          == (old @amounts)[cell] + net_gain(@east, 1, cell) + net_gain(@south, width, cell)
+      })
+  }
 
 // How far a cell's number is from that of the neighbor that its flow goes to.
 pub type Stride = Int where 1 <= it <= width

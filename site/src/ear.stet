@@ -76,6 +76,8 @@ pub fn Ear.hear(edit self, place: Vec2, before: [Int], after: [Int]) -> List<Ech
 
   // It reports each peak of sound once, as soon as that's clear, and nothing else.
   claim result.is_empty() == not (old @is_listening() and @has_new_peak())
+  claim result.is_empty()
+    or result.size == peak_count(@readings, @readings.size - 1 - margin, bearing_count)
   claim every echo in result { echo.tick == @readings.size - 1 - margin }
   claim identical(@echoes, old @echoes + result)
 
@@ -103,6 +105,15 @@ spec fn had_peak(readings: [Reading], tick: Int) -> Bool {
     and any bearing in 0..bearing_count { is_peak(readings, tick, bearing) }
 }
 
+// How many of the first `bearings_tried` bearings had a peak at this tick.
+spec fn peak_count(readings: [Reading], tick: Int, bearings_tried: Int) -> Int {
+  require margin <= tick < readings.size - margin and 0 <= bearings_tried <= bearing_count
+
+  if bearings_tried == 0 { return 0 }
+  last = bearings_tried - 1
+  peak_count(readings, tick, last) + (if is_peak(readings, tick, last) { 1 } else { 0 })
+}
+
 // A peak is loud for its age. Nothing just before it, just after it or beside it is louder, and no
 // sound from elsewhere swamps it.
 spec fn is_peak(readings: [Reading], tick: Int, bearing: Int) -> Bool {
@@ -128,6 +139,7 @@ fn Ear.peaks(self, tick: Int) -> List<Int> {
   proved require first_clear_tick <= tick and tick == @readings.size - 1 - margin
   claim result.is_empty() or not is_silent(@readings[tick].powers)
   claim result.is_empty() == not had_peak(@readings, tick)
+  claim result.size == peak_count(@readings, tick, bearing_count)
 
   var loudest = 0, peaks = List<Int>()
   for reading in @readings[tick - margin..] { loudest = max(loudest, reading.powers.max() else 0) }
@@ -140,6 +152,7 @@ fn Ear.peaks(self, tick: Int) -> List<Int> {
   }
 
   for bearing, power in @readings[tick].powers {
+    invariant peaks.size == peak_count(@readings, tick, bearing)
     invariant peaks.size > 0 or every done in 0..bearing { not is_peak(@readings, tick, done) }
 
     is_loud = power * tick >= faintest_echo and power >= loudest / 5

@@ -59,6 +59,10 @@ pub type World {
   claim every method { @moths.count() == old @moths.count() }
 
 pub fn World.new(take layout: Layout) -> World {
+  // The map starts blank.
+  claim result.chart.arcs.is_empty()
+  claim every clearness in result.chart.clearness { clearness == 0 }
+
   bird = Bird(layout.start)
   var world = World {
     air: Air(layout.cave),
@@ -182,6 +186,8 @@ fn World.tick_and_listen(edit self) {
   @chart.paint_all(echoes, @time())
   @pilot.heed_all(echoes, @time())
 }
+
+// ## The words that those claims use
 
 spec fn World.has_listened_since(self, earlier: World) -> Bool {
   earlier.ear.is_listening() or @clicks > earlier.clicks
