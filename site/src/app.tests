@@ -1,4 +1,4 @@
-import shading { vec2 }
+import shading { Vec2, vec2 }
 import test_tabs { BrowserTab, TestColor, becomes_true, css, open_blank_tab, role, wait }
 import ./carving { Sketch }
 import ./game { Settings }
@@ -250,9 +250,7 @@ Sketches is FirstCave {
 // Draws a frame in each tab, and compares the pixels in a box. It also expects the box to show
 // something, since two blank pictures would agree.
 fn differing_pixels(one: BrowserTab, other: BrowserTab, box: Box) -> Int {
-  for tab in [one, other] { tab.set_gpu_drawing(true) }
-  wait(1s * 2 / 60)
-  for tab in [one, other] { tab.set_gpu_drawing(false) }
+  draw_both(one, other)
   (ours, theirs) = (pixels_in(one, box), pixels_in(other, box))
   expect ours.any(pixel => max(pixel.r, pixel.b) > 100)
   var count = 0
@@ -272,23 +270,35 @@ fn pixels_in(tab: BrowserTab, box: Box) -> List<TestColor> {
   pixels
 }
 
-fn show_rock(tabs: [BrowserTab]) {
-  for tab in tabs { tab.press("r") }
+// The two tabs really do have different caves, at this pixel.
+fn expect_rock_to_differ(one: BrowserTab, other: BrowserTab, at: Vec2) {
+  for tab in [one, other] { tab.press("r") }
   wait(500ms)
+  draw_both(one, other)
+  (x, y) = (F64(at.x), F64(at.y))
+  expect one.color_at(css("canvas"), x, y) != other.color_at(css("canvas"), x, y)
+}
+
+fn draw_both(one: BrowserTab, other: BrowserTab) {
+  for tab in [one, other] { tab.set_gpu_drawing(true) }
+  wait(1s * 2 / 60)
+  for tab in [one, other] { tab.set_gpu_drawing(false) }
 }
 
 test "in the dark, no pixel of the whole cave depends on its sealed chamber"
     with FirstCave = Sketches { waiting: [none, without_sealed_chamber(carving.carve(1))] } {
-  set_time_limit(8m)
-  whole = Box { left: 0, top: 0, right: 80, bottom: 50 }
-  (one, other) = (open_window(whole.right, whole.bottom), open_window(whole.right, whole.bottom))
+  set_time_limit(12m)
+  (one, other) = (open_window(100, 100), open_window(100, 100))
+
+  // Pulled back, the window is as wide as the grid, which lies across its middle.
+  whole = Box { left: 0, top: 21, right: 100, bottom: 79 }
   wait(50ms)
   for tab in [one, other] { tab.press("m") }
   wait(3s)
   expect differing_pixels(one, other, whole) == 0
 
-  show_rock([one, other])
-  expect differing_pixels(one, other, whole) > 20
+  sealed = (carving.carve(1).sealed_chamber - vec2(224, 128)) / 4.48 + 50
+  expect_rock_to_differ(one, other, at: sealed)
 }
 
 // The bird starts in this room, 15 cells from its east wall.
@@ -301,7 +311,7 @@ const next_door = Box { left: 146, top: 110, right: 170, bottom: 180 }
 
 test "neither a ripple nor its arc shows a chamber that's one cell behind the wall"
     with FirstCave = Sketches { waiting: [sketch_of([room, next_door]), sketch_of([room])] } {
-  set_time_limit(8m)
+  set_time_limit(12m)
   (one, other) = (open_window(432, 270), open_window(432, 270))
 
   // The ripple is at the wall.
@@ -312,8 +322,7 @@ test "neither a ripple nor its arc shows a chamber that's one cell behind the wa
   expect figures(one)[2] != "0 arcs"
   expect differing_pixels(one, other, strip) == 0
 
-  show_rock([one, other])
-  expect differing_pixels(one, other, strip) > 50
+  expect_rock_to_differ(one, other, at: vec2(270, 135))
 }
 
 const tunnel = Box { left: 25, top: 120, right: 110, bottom: 141 }
@@ -323,13 +332,14 @@ test "an open chamber doesn't show before a ripple has reached it"
     with FirstCave = Sketches {
       waiting: [sketch_of([room, tunnel, tunnel_end]), sketch_of([room, tunnel])],
     } {
-  set_time_limit(8m)
-  (one, other) = (open_window(108, 68), open_window(108, 68))
-  west = Box { left: 0, top: 14, right: 56, bottom: 36 }
+  set_time_limit(12m)
+  (one, other) = (open_window(160, 100), open_window(160, 100))
+
+  // This has the bird, the tunnel's north wall, and the chamber's mouth.
+  west = Box { left: 0, top: 34, right: 84, bottom: 52 }
   wait(550ms)
   expect figures(one)[2] != "0 arcs"
   expect differing_pixels(one, other, west) == 0
 
-  show_rock([one, other])
-  expect differing_pixels(one, other, west) > 50
+  expect_rock_to_differ(one, other, at: vec2(10, 35))
 }

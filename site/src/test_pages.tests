@@ -13,6 +13,9 @@ pub fn open_cave() -> BrowserTab {
 }
 
 pub fn open_window(width: Int, height: Int) -> BrowserTab {
+  // Chromium won't make a window any smaller.
+  require width >= 100 and height >= 100
+
   tab = open_blank_tab()
   tab.add_gpu()
   tab.resize(width, height)
