@@ -1,4 +1,5 @@
 import ./test_caves { Box, cave_of, cell, hall }
+import ./carving
 
 // Returns whether it touched rock on the way.
 fn fly_for(edit bird: Bird, cave: Cave, goal: Vec2, seconds: Int) -> Bool {
@@ -45,4 +46,15 @@ test "it glances around a round pillar that's in its way" {
   var bird = Bird(cell(100, 100))
   expect fly_for(edit bird, cave, vec2(150.5, 100.5), 10)
   expect bird.perch == cell(150, 100)
+}
+
+test "it can be flown back out of a gap that's too narrow for it" {
+  cave = carving.carve(13).cave
+  var bird = Bird(cell(250, 62))
+
+  // The gap is between a pillar and the wall.
+  expect fly_for(edit bird, cave, vec2(251.5, 90), 3)
+  expect bird.perch == cell(250, 71)
+  _ = fly_for(edit bird, cave, vec2(250.5, 62.5), 4)
+  expect bird.perch == cell(250, 62)
 }
