@@ -50,28 +50,36 @@ fn Bird.fly_within(edit self, room: [Cell?], goal: Vec2, seconds: F32) -> Vec2? 
   if @move_to(room, ahead) { return none }
 
   // It keeps its speed along the rock, so that it glances off and doesn't stick.
+  away = way_out(room, @perch, grid.cell_at(ahead))
   _ = @move_to(room, vec2(ahead.x, @place.y)) or @move_to(room, vec2(@place.x, ahead.y))
-  away = way_out(room, grid.cell_at(ahead)).normalize() else -@velocity.normalize_or_zero()
   @velocity += away * max(rebound - @velocity.dot(away), 0)
   -away
 }
 
-// Returns false if there's no room there.
+// Returns false if there's no room there. It won't squeeze between two corners either, since it
+// could hardly be steered back through them.
 fn Bird.move_to(edit self, room: [Cell?], place: Vec2) -> Bool {
   perch = grid.cell_at(place)
-  if not room.has(perch) { return false }
+  has_way_round = room.has(grid.cell_at(vec2(place.x, @place.y)))
+    or room.has(grid.cell_at(vec2(@place.x, place.y)))
+  if not (room.has(perch) and has_way_round) { return false }
   (@place, @perch) = (place, perch)
   true
 }
 
-// Points from a cell that's too near the rock toward those that aren't.
-fn way_out(room: [Cell?], blocked: Cell) -> Vec2 {
+// Points from a cell that's too near the rock toward those that aren't. In a narrow gap, most of
+// those may be on the far side, where the bird can't follow, and then this points back to its
+// perch.
+fn way_out(room: [Cell?], perch: Cell, blocked: Cell) -> Vec2 {
   var sum = Vec2.zero()
   for cell in grid.cells_around(grid.middle_of(blocked), 2.5) {
     if room.has(cell) { sum += grid.middle_of(cell) - grid.middle_of(blocked) }
   }
 
-  sum
+  side = if sum.x.abs() > sum.y.abs() { vec2(sum.x, 0) } else { vec2(0, sum.y) }
+  next = grid.cell_at(grid.middle_of(perch) + side.normalize_or_zero())
+  if next != perch and room.has(next) { return sum.normalize_or_zero() }
+  (grid.middle_of(perch) - grid.middle_of(blocked)).normalize_or_zero()
 }
 
 // It turns to face the way that it's going, and beats its wings fastest when it hovers.
