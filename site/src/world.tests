@@ -23,6 +23,13 @@ test "left alone, the bird finds its nest, and most of the walls that it paints 
   expect real > 50 and real * 10 > walls.size * 7
 }
 
+test "left alone, the bird gets out from under a pillar's edge and goes on home" {
+  set_time_limit(8m)
+  var world = World(carving.carve(120))
+  while world.homecoming is none and world.time() < 180 { world.step() }
+  expect world.homecoming is not none
+}
+
 test "in real play, most steps hear no peak and paint nothing, and the rest paint their echoes" {
   set_time_limit(120s)
   var world = World(carving.carve(each(1, 2, 3))), loud_steps = 0
