@@ -118,7 +118,9 @@ fn expect_sound(world: World) {
   expect closet.has(world.bird.perch)
     and (world.bird.place - grid.middle_of(world.bird.perch)).length() < 1
   expect world.bird.velocity.length() < 20 and (world.bird.facing.length() - 1).abs() < 0.01
-  expect world.chart.arcs.all(arc => 5 < arc.radius < 50 and 0 < arc.strength <= 1)
+
+  // The earliest echo has gone 8.2 cells, and the bird may have moved two cells each way meanwhile.
+  expect world.chart.arcs.all(arc => 3.8 < arc.radius < 50 and 0 < arc.strength <= 1)
   expect world.chart.clearness.all(clearness => 0 <= clearness <= 1)
 }
 
@@ -139,6 +141,20 @@ test "no input breaks a world" (inputs: Inputs) {
     for _ in 0..steps_to_draw_breath { world.step() }
     expect_sound(world)
   }
+}
+
+test "a wall that's barely clear of the bird gets an arc of under five cells, in its place" {
+  var world = World(layout_of(cave_of([closet])))
+  for way in [shading.vec2(0, 9), shading.vec2(9, 0)] {
+    world.send_to(world.bird.place + way)
+    for _ in 0..steps_to_draw_breath { world.step() }
+  }
+
+  world.ask_for_click()
+  for _ in 0..steps_to_draw_breath { world.step() }
+  nearest = world.chart.arcs.min_by(arc => arc.radius) else never
+  expect nearest.radius < 5 and (nearest.middle().y - F32(closet.bottom)).abs() < 1
+  expect_sound(world)
 }
 
 test "a bird can click as fast as it's able, while it presses into a corner" {
