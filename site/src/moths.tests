@@ -41,3 +41,16 @@ test "every moth flutters in air that the bird can fly to" {
     expect grid.cells_around(moth.haunt, flutter).all(at => layout.cave.is_open(at))
   }
 }
+
+// Whether each moth keeps to open air for a minute, which takes it all round its haunt.
+fn keep_out_of_rock(layout: Layout) -> Bool {
+  Moths(layout).free.all(moth => {
+    List
+      .filled_by(600, k => moth.place_at(F32(k) / 10))
+      .all(place => layout.cave.is_open(grid.cell_at(place)))
+  })
+}
+
+test "no moth flutters into rock in a cave whose walls are nearer than its depths say" {
+  expect keep_out_of_rock(carving.carve(1058))
+}
