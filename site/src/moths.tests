@@ -1,4 +1,5 @@
 import shading { vec2 }
+import ./carving { Sketch }
 import ./test_caves { Box, cave_of, cell, hall }
 
 fn moth_at(x: F32, y: F32) -> Moth { Moth { haunt: vec2(x, y), place: vec2(x, y), phase: 0 } }
@@ -53,4 +54,12 @@ fn keep_out_of_rock(layout: Layout) -> Bool {
 
 test "no moth flutters into rock in a cave whose walls are nearer than its depths say" {
   expect keep_out_of_rock(carving.carve(1058))
+}
+
+test "no moth flutters into rock, however rough the depths are" (x: u8, y: u8) {
+  room = Box { left: 120, top: 120, right: 160 + x % 40, bottom: 140 + y % 40 }
+  depths = List<F32>.filled_by(grid.cell_count, at => if room.has(at) { -12 } else { 1 })
+  start = cell(130, 130)
+  layout = Layout(Sketch { depths, start, nest: start, chambers: [vec2(150, 140)] })
+  expect Moths(layout).count() == moths_per_chamber and keep_out_of_rock(layout)
 }
