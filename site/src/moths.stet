@@ -39,7 +39,10 @@ fn is_good_haunt(layout: Layout, cell: grid.Cell) -> Bool {
   is_out_of_the_way = [layout.start, layout.nest].all(
     other => (grid.middle_of(other) - grid.middle_of(cell)).length() > 18
   )
-  is_out_of_the_way and -16 < layout.depths[cell] < -flutter - 5
+  if not (is_out_of_the_way and -16 < layout.depths[cell] < -flutter - 5) { return false }
+
+  // The depths are only rough, so the cave itself has to say that there's room to flutter.
+  grid.cells_around(grid.middle_of(cell), flutter + 1).all(near => layout.cave.is_open(near))
 }
 
 pub fn Moths.count(self) -> Int { @free.size + @caught.size }
