@@ -58,6 +58,25 @@ test "each key and button does its job" {
   expect not tab.is_visible("Seeing by clicks")
 }
 
+// Keeps a key down for long enough that the keyboard repeats it.
+fn hold(tab: BrowserTab, key: Str, repeats: Int) {
+  tab.key_down(key)
+  for _ in 0..repeats {
+    wait(50ms)
+    tab.key_repeat(key)
+  }
+
+  tab.key_up(key)
+  wait(50ms)
+}
+
+test "a long press on N goes on by just one cave" {
+  set_time_limit(8m)
+  tab = open_cave()
+  hold(tab, "n", repeats: 3)
+  expect figures(tab)[0] == "Cave 2"
+}
+
 test "the words and buttons fit a phone" {
   set_time_limit(8m)
   tab = open_cave()
