@@ -77,6 +77,24 @@ test "a long press on N goes on by just one cave" {
   expect figures(tab)[0] == "Cave 2"
 }
 
+test "holding any key does just what one press does, except that Space keeps clicking" {
+  set_time_limit(8m)
+  (tapped, held) = (open_cave(), open_cave())
+  for command in hud.commands.filter(command => command.id != :click) {
+    tapped.press(command.keys)
+    hold(held, command.keys, repeats: 1)
+    expect figures(held)[0] == figures(tapped)[0]
+    expect held.is_visible("Seeing by clicks") == tapped.is_visible("Seeing by clicks")
+    if command.id != :help {
+      expect is_on(held, command.label) == is_on(tapped, command.label)
+    }
+  }
+
+  clicking = open_cave()
+  hold(clicking, "space", repeats: 16)
+  expect figures(clicking)[1] == "3 clicks"
+}
+
 test "the words and buttons fit a phone" {
   set_time_limit(8m)
   tab = open_cave()
