@@ -66,7 +66,10 @@ view Page() {
 
   fn key_down(event: KeyEvent) {
     controls.key_down(event)
-    if @listener.press(event, hud.commands) is some(action) { controls.run(action) }
+    action = @listener.press(event, hud.commands) else return
+
+    // A key that's held down repeats, which only suits clicking.
+    if not event.repeat or action == :click { controls.run(action) }
   }
 
   <main class="dark" on.keydown={key_down(event)} on.keyup={controls.key_up(event)}>
