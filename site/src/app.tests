@@ -225,6 +225,21 @@ test "a press marks its place and takes the bird there, and the arrow keys move 
   expect List.filled_by(30, k => 360 + F64(k)).any(x => hue_at(tab, x, 250.0) == :white)
 }
 
+test "a finger goes on guiding the bird after another has brushed the screen" {
+  set_time_limit(8m)
+  tab = open_cave()
+  tab.finger_down(css("canvas"), 600.0, 250.0)
+  tab.finger_down(css("canvas"), 200.0, 250.0, finger: 2)
+  wait(50ms)
+  tab.finger_up(finger: 2)
+  tab.finger_move(css("canvas"), 600.0, 350.0)
+  look(tab)
+
+  // The ring that marks the bird's goal has a radius of about seven pixels.
+  expect [606.0, 607.0, 608.0].any(x => hue_at(tab, x, 350.0) == :white)
+  expect [206.0, 207.0, 208.0].all(x => hue_at(tab, x, 250.0) == :dark)
+}
+
 test "the whole cave shows only the nest and the map, until the rock is shown" {
   set_time_limit(8m)
   tab = open_cave()
