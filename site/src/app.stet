@@ -79,8 +79,8 @@ view Page() {
       on.mount={@screen = element}
       on.pointerdown={controls.press(event)}
       on.pointermove={controls.drag(event)}
-      on.pointerup={controls.release()}
-      on.pointercancel={controls.release()}
+      on.pointerup={controls.release(event)}
+      on.pointercancel={controls.release(event)}
     ></canvas>
     if @has_gpu == false {
       <p class="caption">"This page needs WebGPU."</p>

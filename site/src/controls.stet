@@ -2,16 +2,14 @@
 // passes it on to the game.
 import shading { Vec2, vec2 }
 import ./game { Game, Settings }
+import ./pointers { Pointers }
 
 pub type Action = click | fly_itself | whole_cave | show_rock | slow_motion | next_cave | help
 
 pub var settings = Settings {}
 pub var shows_help = false
 
-// Where the pointer is, from (0, 0) to (1, 1) across the window. It's kept until a frame has seen
-// it, since a quick tap can begin and end between two frames.
-var pointer: Vec2? = none
-var is_pressed = false
+var pressed = Pointers()
 var is_new_press = false
 var held_keys = Set<Text>()
 var wants_click = false
@@ -31,17 +29,18 @@ pub fn run(action: Action) {
 
 pub fn press(event: PointerEvent) {
   if event.button != 0 { return }
-  (@is_pressed, @is_new_press) = (true, true)
+  @pressed.press(event.id, place_of(event))
+  @is_new_press = true
   @settings.flies_itself = false
-  drag(event)
 }
 
-pub fn drag(event: PointerEvent) {
-  if not @is_pressed { return }
-  @pointer = vec2(F32(event.x / max(event.width, 1.0)), F32(event.y / max(event.height, 1.0)))
-}
+pub fn drag(event: PointerEvent) { @pressed.drag(event.id, place_of(event)) }
 
-pub fn release() { @is_pressed = false }
+pub fn release(event: PointerEvent) { @pressed.lift(event.id) }
+
+fn place_of(event: PointerEvent) -> Vec2 {
+  vec2(F32(event.x / max(event.width, 1.0)), F32(event.y / max(event.height, 1.0)))
+}
 
 table direction_of(key: Str) -> Vec2? {
   "ArrowLeft"  => vec2(-1, 0)
@@ -74,8 +73,7 @@ pub fn pass_on(edit game: Game) {
 
   // A press clicks too, unless that would spoil the echoes that are on their way.
   if replace(edit @is_new_press, false) and not game.world.ear.is_listening() { game.click() }
-  if @pointer is some(at) { game.point(at) }
-  if not @is_pressed { @pointer = none }
+  if @pressed.take_aim() is some(at) { game.point(at) }
 
   var push = Vec2.zero()
   for key in @held_keys { push += direction_of(key) else Vec2.zero() }
