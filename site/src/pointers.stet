@@ -2,24 +2,31 @@
 // across the window.
 import shading { Vec2 }
 
-// A press is kept until a frame has seen it, since a quick tap can begin and end between two
-// frames.
-pub type Pointers { place: Vec2? = none, is_pressed: Bool = false }
+data Press { id: Int, place: Vec2 }
+
+// The newest press comes last. Where one was lifted is kept until a frame has passed, since a quick
+// tap can begin and end between two frames.
+pub type Pointers { presses: List<Press> = [], lifted_at: Vec2? = none }
 
 pub fn Pointers.new() -> Pointers { Pointers {} }
 
 pub fn Pointers.press(edit self, id: Int, place: Vec2) {
-  @is_pressed = true
-  @drag(id, place)
+  @lift(id)
+  @presses.push(Press { id, place })
 }
 
-pub fn Pointers.drag(edit self, _id: Int, place: Vec2) {
-  if @is_pressed { @place = place }
+pub fn Pointers.drag(edit self, id: Int, place: Vec2) {
+  if @find(id) is some(k) { @presses[k].place = place }
 }
 
-pub fn Pointers.lift(edit self, _id: Int) { @is_pressed = false }
+pub fn Pointers.lift(edit self, id: Int) {
+  if @find(id) is some(k) { @lifted_at = @presses.remove(k).place }
+}
+
+fn Pointers.find(self, id: Int) -> Int? { @presses.find_where(press => press.id == id) }
 
 // Where the player wants the bird to go in this frame, if anywhere.
 pub fn Pointers.take_aim(edit self) -> Vec2? {
-  if @is_pressed { @place } else { @place.take() }
+  lifted_at = @lifted_at.take()
+  if @presses.last() is some(newest) { newest.place } else { lifted_at }
 }
