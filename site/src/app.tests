@@ -1,9 +1,11 @@
 import shading { Vec2, vec2 }
-import test_tabs { BrowserTab, TestColor, becomes_true, css, open_blank_tab, role, wait }
+import test_tabs {
+  BoundingBox, BrowserTab, TestColor, becomes_true, css, open_blank_tab, role, wait,
+}
 import ./carving { Sketch }
 import ./game { Settings }
 import ./grid
-import ./test_caves { Box, sketch_of, without_sealed_chamber }
+import ./test_caves { Box, cell, hall, sketch_of, without_sealed_chamber }
 import ./test_pages { hue_at, hues_at, look, open_cave, open_window, play }
 
 with test_tabs
@@ -394,4 +396,44 @@ test "an open chamber doesn't show before a ripple has reached it"
   expect differing_pixels(one, other, west) == 0
 
   expect_rock_to_differ(one, other, at: vec2(10, 35))
+}
+
+// ## What the page's words mustn't hide
+
+fn covers(box: BoundingBox, at: Vec2, margin: F64 = 0.0) -> Bool {
+  box.x - margin < F64(at.x) < box.x + box.width + margin
+    and box.y - margin < F64(at.y) < box.y + box.height + margin
+}
+
+// The nest is this far from the bird, which is well out of the window.
+fn nest_at(x: Int, y: Int) -> Sketch {
+  Sketch { ..sketch_of([hall]), start: cell(230, 30), nest: cell(230 + x, 30 + y) }
+}
+
+// Looks for the red arrow, from the window's middle toward the nest, as far as the trace.
+fn shows_arrow(tab: BrowserTab, window: Vec2, way: Vec2) -> Bool {
+  trace_box = tab.bounding_box(css("figure"))
+  look(tab)
+  var at = window / 2
+  while 0 < at.x and at.y < window.y and not covers(trace_box, at) {
+    if hue_at(tab, F64(at.x), F64(at.y)) == :red { return true }
+    at += way.normalize_or_zero() * 4
+  }
+
+  false
+}
+
+test "on a phone, the trace doesn't hide the arrow to a nest that's below"
+    with FirstCave = Sketches { waiting: [nest_at(0, 200)] } {
+  set_time_limit(8m)
+  tab = open_window(390, 664)
+  wait(50ms)
+  expect shows_arrow(tab, vec2(390, 664), vec2(0, 1))
+}
+
+test "on a phone that's on its side, the caption doesn't lie across the bird" {
+  set_time_limit(8m)
+  tab = open_window(667, 331)
+  wait(50ms)
+  expect not covers(tab.bounding_box(css(".caption")), vec2(667, 331) / 2, margin: 20.0)
 }
