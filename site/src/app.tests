@@ -437,3 +437,33 @@ test "on a phone that's on its side, the caption doesn't lie across the bird" {
   wait(50ms)
   expect not covers(tab.bounding_box(css(".caption")), vec2(667, 331) / 2, margin: 20.0)
 }
+
+const windows = [
+  (320, 480), (360, 640), (412, 780), (568, 300), (667, 331), (740, 340), (932, 400), (800, 500),
+]
+
+test "in a window of any usual shape, the words fit, and leave the bird and the nest's arrow clear"
+    with FirstCave = Sketches { waiting: [nest_at(0, 200), nest_at(-200, 90)] } {
+  set_time_limit(12m)
+  for way in [vec2(0, 200), vec2(-200, 90)] {
+    tab = open_window(800, 500)
+    wait(50ms)
+    tab.press("f")
+    for (width, height) in windows {
+      tab.resize(width, height)
+      window = vec2(F32(width), F32(height))
+
+      // The camera lets the bird get 12 cells from the middle, and its wings reach 6 more.
+      leeway = 18 * F64((window.x * window.y / (216 * 135)).sqrt())
+      for part in ["header", "nav", "figure", ".caption"] {
+        box = tab.bounding_box(css(part))
+        expect box.x >= 0 and box.x + box.width <= F64(width) and box.y + box.height <= F64(height)
+        expect not covers(box, window / 2, margin: leeway)
+      }
+
+      expect shows_arrow(tab, window, way)
+    }
+
+    tab.close()
+  }
+}
