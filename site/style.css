@@ -53,3 +53,10 @@ dialog p { color: #cdd6e6; }
   figure svg { height: 2.2rem; }
   .caption { justify-self: center; flex-direction: column; gap: 0.5rem; text-align: center; }
 }
+
+/* A phone on its side has no height to stack them in, so they go back to the corners. */
+@media (min-width: 32rem) and (max-width: 44rem) and (orientation: landscape) {
+  main { grid-template: "heading heading tools" auto ". . ." 1fr "trace caption caption" auto / 13rem 1fr auto; column-gap: 1rem; }
+  .caption { justify-self: end; flex-direction: row; font-size: 0.85rem; text-align: right; }
+  .caption strong { font-size: 1rem; }
+}

@@ -56,7 +56,7 @@ task play {
     game.resize(F32(max(canvas.width, 1)) / F32(max(canvas.height, 1)))
     controls.pass_on(edit game)
     game.advance(seconds, controls.settings)
-    picture.draw(canvas, game)
+    picture.draw(canvas, game, hud.share_above_trace())
     (@progress, @recording) = (Report.of(game), Recording.of(game.world.ear))
   }
 }

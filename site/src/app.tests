@@ -448,7 +448,10 @@ test "in a window of any usual shape, the words fit, and leave the bird and the 
   for way in [vec2(0, 200), vec2(-200, 90)] {
     tab = open_window(800, 500)
     wait(50ms)
+
+    // The bird stays put, and its first ripple dies away, since that would tint the arrow.
     tab.press("f")
+    wait(3s)
     for (width, height) in windows {
       tab.resize(width, height)
       window = vec2(F32(width), F32(height))

@@ -1,5 +1,6 @@
 // The words and buttons that lie over the picture.
 import icons { Icon }
+import page
 import widgets/dialog
 import widgets/shortcuts { Command }
 import ./controls { Action }
@@ -81,6 +82,13 @@ pub view Trace(recording: Recording) {
       <span class="phantom">"ghost"</span>
     </figcaption>
   </figure>
+}
+
+// The trace hides what's behind it, so this says how much of the window's height lies above it.
+pub fn share_above_trace() -> F32 {
+  trace = page.rect("figure") else return 1
+  window = page.rect("main") else return 1
+  F32(trace.y / max(window.height, 1.0))
 }
 
 fn points_of(levels: [F32]) -> Text {

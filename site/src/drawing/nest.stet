@@ -13,7 +13,8 @@ const warmth = rgb(1.0, 0.26, 0.22)
 // The chicks gape when a click washes over them, and when their parent is home.
 data Nest { place: Vec2, excitement: F32 }
 
-pub fn draw(edit pass: g.RenderPass, world: World, stage: Stage) {
+// `uncovered` is the share of the window's height, from the top, in which nothing hides the picture.
+pub fn draw(edit pass: g.RenderPass, world: World, stage: Stage, uncovered: F32) {
   stirred = F32(world.air.pressure(world.layout.nest).abs()) / air.click_pressure * 40
   excitement = if world.homecoming is none { saturate(stirred) } else { 1 }
   pass.draw_quads(
@@ -23,7 +24,7 @@ pub fn draw(edit pass: g.RenderPass, world: World, stage: Stage) {
     (pixel, nest) => color_at(pixel.position_2d() - nest.place, nest.excitement, stage),
   )
   pass.draw_quads(
-    gpu.Buffer.of(pointers(world.nest(), stage)),
+    gpu.Buffer.of(pointers(world.nest(), stage, uncovered)),
     :add,
     quad => quad,
     (pixel, _) => pointer_color((pixel.uv - 0.5) * 2, stage.time),
@@ -54,14 +55,16 @@ fn with_chick(behind: Rgb, offset: Vec2, angle: F32, excitement: F32, stage: Sta
     .mix(rgb(0.02, 0.01, 0.01), stage.cover((at - vec2(0.55, 0.7)).length() - 0.26))
 }
 
-// There's one if the nest is out of the window, and otherwise none. The margin keeps it clear of
-// the page's own text.
-fn pointers(nest: Vec2, stage: Stage) -> List<Quad> {
+// There's one if the nest is out of the window or may be hidden, and otherwise none. The margin keeps
+// it clear of the page's own text.
+fn pointers(nest: Vec2, stage: Stage, uncovered: F32) -> List<Quad> {
   half = stage.view.size / 2
   middle = stage.view.top_left + half
   away = (nest - middle).map(F32.abs)
-  if away.x < half.x and away.y < half.y { return [] }
-  place = middle + (nest - middle) / max(away.x / (half.x - 9), away.y / (half.y * 0.68))
+  sight = if nest.y > middle.y { stage.view.size.y * max(uncovered - 0.5, 0.1) } else { half.y }
+  if away.x < half.x and away.y < sight { return [] }
+  reach = vec2(half.x - 9, min(half.y * 0.68, sight * 0.85))
+  place = middle + (nest - middle) / max(away.x / reach.x, away.y / reach.y)
   across = (nest - middle).normalize_or_zero() * 8
   [Quad { center: place, across, down: across.perpendicular() }]
 }

@@ -14,7 +14,8 @@ import ./ripples
 import ./stage { Stage }
 import ./swiftlet
 
-pub fn draw(canvas: HTMLCanvasElement, game: Game) {
+// `uncovered` is the share of the canvas's height, from the top, in which nothing hides the picture.
+pub fn draw(canvas: HTMLCanvasElement, game: Game, uncovered: F32) {
   var frame = g.Frame.new(canvas)
   world = game.world
   view = game.view()
@@ -24,7 +25,7 @@ pub fn draw(canvas: HTMLCanvasElement, game: Game) {
   scene = frame.render_to_texture(frame.width, frame.height, transparent, (edit pass) => {
     pass.camera = view
     draw_cave(edit pass, game, fields, inks, stage)
-    nest.draw(edit pass, world, stage)
+    nest.draw(edit pass, world, stage, uncovered)
     moth_lights.draw(edit pass, world.moths, game.lamp > 0.5 or world.daylight() > 300, stage)
     goal.draw(edit pass, world, stage)
     swiftlet.draw(edit pass, world.bird, stage)
