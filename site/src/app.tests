@@ -107,6 +107,15 @@ test "the words and buttons fit a phone" {
   }
 }
 
+test "help that's taller than the window opens at its beginning" {
+  set_time_limit(8m)
+  tab = open_window(667, 331)
+  wait(50ms)
+  tab.click("Help")
+  wait(500ms)
+  expect tab.bounding_box(css("h2")).y > tab.bounding_box(css("dialog")).y
+}
+
 test "a browser with no GPU is told so" {
   tab = open_blank_tab()
   tab.visit("/")
