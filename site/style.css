@@ -45,6 +45,7 @@ figcaption .air { margin-right: auto; }
 .caption button { flex: none; text-shadow: none; }
 
 dialog { background: #0c1324; border-color: #222d47; }
+dialog h2 { outline: none; }
 dialog p { color: #cdd6e6; }
 
 @media (max-width: 44rem) {

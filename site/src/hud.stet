@@ -117,7 +117,8 @@ pub view Caption(report: Report) {
 
 pub view Help() {
   <dialog.Dialog aria-label="How to play" on.close={controls.run(:help)}>
-    <h2>"Seeing by clicks"</h2>
+    // The focus would otherwise start at Close, and scroll a small window to the end.
+    <h2 tabindex="-1" autofocus>"Seeing by clicks"</h2>
     <p>
       "Each click is a "
       <span class="air">"ripple of air"</span>
