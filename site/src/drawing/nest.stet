@@ -13,7 +13,8 @@ const warmth = rgb(1.0, 0.26, 0.22)
 // The chicks gape when a click washes over them, and when their parent is home.
 data Nest { place: Vec2, excitement: F32 }
 
-// `uncovered` is the share of the window's height, from the top, in which nothing hides the picture.
+// `uncovered` is the share of the window's height, from the top, in which nothing hides the
+// picture.
 pub fn draw(edit pass: g.RenderPass, world: World, stage: Stage, uncovered: F32) {
   stirred = F32(world.air.pressure(world.layout.nest).abs()) / air.click_pressure * 40
   excitement = if world.homecoming is none { saturate(stirred) } else { 1 }
@@ -55,8 +56,8 @@ fn with_chick(behind: Rgb, offset: Vec2, angle: F32, excitement: F32, stage: Sta
     .mix(rgb(0.02, 0.01, 0.01), stage.cover((at - vec2(0.55, 0.7)).length() - 0.26))
 }
 
-// There's one if the nest is out of the window or may be hidden, and otherwise none. The margin keeps
-// it clear of the page's own text.
+// There's one if the nest is out of the window or may be hidden, and otherwise none. The margin
+// keeps it clear of the page's own text.
 fn pointers(nest: Vec2, stage: Stage, uncovered: F32) -> List<Quad> {
   half = stage.view.size / 2
   middle = stage.view.top_left + half

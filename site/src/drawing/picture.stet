@@ -14,7 +14,8 @@ import ./ripples
 import ./stage { Stage }
 import ./swiftlet
 
-// `uncovered` is the share of the canvas's height, from the top, in which nothing hides the picture.
+// `uncovered` is the share of the canvas's height, from the top, in which nothing hides the
+// picture.
 pub fn draw(canvas: HTMLCanvasElement, game: Game, uncovered: F32) {
   var frame = g.Frame.new(canvas)
   world = game.world
