@@ -72,6 +72,28 @@ test "a guided bird that's staying put clicks only when it's asked to, and not t
   expect world.clicks == 2
 }
 
+// Keeps the bird at cave 1's start, clicking as fast as it can. It also returns an arc for each
+// echo that the bird heard.
+fn clicking_at_the_start(minutes: Int) -> (World, List<Arc>) {
+  var world = World(carving.carve(1)), painted = List<Arc>()
+  world.send_to(world.bird.place)
+  for _ in 0..minutes * 60 * steps_per_second {
+    world.ask_for_click()
+    earlier = world.ear.echoes.size
+    world.step()
+    for echo in world.ear.echoes[earlier..] { painted.push(Arc.of(echo, world.time())) }
+  }
+
+  (world, painted)
+}
+
+test "after five minutes of clicking, the map still has every arc that was painted" {
+  set_time_limit(8m)
+  (world, painted) = clicking_at_the_start(minutes: 5)
+  expect world.chart.arcs.size == 2694
+  expect world.chart.arcs == painted
+}
+
 // The bird flies along the east wall of a room, where `beyond` may be just one cell away.
 fn chart_beside(beyond: [Box]) -> Chart {
   room = Box { left: 105, top: 100, right: 145, bottom: 190 }
