@@ -50,6 +50,7 @@ pub fn Arc.sideways(self, place: Vec2) -> F32 {
 pub type Chart { pub readonly arcs: List<Arc>, pub readonly clearness: List<F32> }
   where clearness.size == cell_count
   claim @arcs.size <= most_arcs
+  claim every pub method { @has_kept(old self) }
 
 pub fn Chart.new() -> Chart { Chart { arcs: [], clearness: List.filled(cell_count, 0) } }
 
@@ -60,6 +61,9 @@ pub fn Chart.paint_all(edit self, echoes: [Echo], time: F32) {
       or any echo in echoes { identical(arc, Arc.of(echo, time)) }
   }
 
+  // Each echo gets an arc, and one arc goes for each that there's no room for.
+  claim @arcs.size == min(old @arcs.size + echoes.size, 4000)
+
   for echo in echoes { @paint(echo, time) }
 }
 
@@ -68,6 +72,15 @@ pub fn Chart.paint(edit self, echo: Echo, time: F32) {
   claim @arcs.last() is some(newest) and identical(newest, Arc.of(echo, time))
   claim every arc in @arcs {
     identical(arc, Arc.of(echo, time)) or any earlier in old @arcs { identical(arc, earlier) }
+  }
+
+  // It loses no arc until it has 4,000, and then just one.
+  claim if old @arcs.size < 4000 {
+    identical(@arcs, old @arcs + [Arc.of(echo, time)])
+  } else {
+    any gone in 0..4000 {
+      identical(@arcs, (old @arcs).swap_removed(gone) + [Arc.of(echo, time)])
+    }
   }
 
   arc = Arc.of(echo, time)
@@ -94,4 +107,12 @@ fn Chart.clear_up_to(edit self, arc: Arc) {
     share = smoothstep(0, -3, arc.beyond(place)) * smoothstep(1.2, 0.2, arc.sideways(place))
     @clearness[cell] += (1 - @clearness[cell]) * share * min(0.15 + arc.strength, 0.6)
   }
+}
+
+// ## The words that those claims use
+
+// The map never shrinks, and until it's full, it begins with all the arcs that it had before.
+pub spec fn Chart.has_kept(self, earlier: Chart) -> Bool {
+  @arcs.size >= earlier.arcs.size
+    and (@arcs.size == 4000 or identical(@arcs[..earlier.arcs.size], earlier.arcs[..]))
 }

@@ -27,6 +27,10 @@ pub type Game {
   aspect: F32 = 1.6,
   unspent: F32 = step_seconds / 4,
 }
+  // Only going on to another cave throws the map away.
+  claim every method {
+    @number > old @number or @world.chart.has_kept(old @world.chart)
+  }
 
 // The cave is carved from its number, unless there's a sketch of it.
 pub fn Game.new(number: Int, take sketch: Sketch? = none) -> Game {
