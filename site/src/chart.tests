@@ -39,3 +39,47 @@ test "a full map forgets its faintest arc" {
   chart.paint(loud, 0)
   expect chart.arcs.size == most_arcs and chart.arcs.all(arc => arc.radius < 10)
 }
+
+// The echo from a lone flat wall, to the east of a bird at (130, 130). Those from 138 and 142 land
+// in one square, and the one from 175 in another. The further the wall, the fainter its echo.
+fn echo_from(wall: Int) -> Echo { echoes_in(cave_of([Box { ..hall, right: wall }]))[0] }
+
+fn paint_from(edit chart: Chart, wall: Int, copies: Int) {
+  echo = echo_from(wall)
+  for _ in 0..copies { chart.paint(echo, 0) }
+}
+
+fn arcs_from(chart: Chart, wall: Int) -> List<Arc> {
+  chart.arcs.filter(arc => (arc.middle().x - F32(wall)).abs() < 2)
+}
+
+test "a map that's full of one loud wall still takes a faint one" {
+  var chart = Chart()
+  paint_from(edit chart, 138, copies: 4000)
+  paint_from(edit chart, 175, copies: 100)
+  expect [138, 175].map(wall => arcs_from(chart, wall).size) == [3900, 100]
+}
+
+test "a full map forgets the faintest arc of its most crowded square" {
+  var chart = Chart()
+  paint_from(edit chart, 138, copies: 2099)
+  paint_from(edit chart, 142, copies: 1)
+  paint_from(edit chart, 175, copies: 1900)
+  expect arcs_from(chart, 142).size == 1
+  paint_from(edit chart, 175, copies: 1)
+  expect [138, 142, 175].map(wall => arcs_from(chart, wall).size) == [2099, 0, 1901]
+}
+
+test "of squares that are equally crowded, the faintest arc goes, and of those the earliest" {
+  var chart = Chart()
+  paint_from(edit chart, 138, copies: 2000)
+  faint = echo_from(175)
+  for time in 1..=2000 { chart.paint(faint, F32(time)) }
+
+  paint_from(edit chart, 138, copies: 1)
+  expect arcs_from(chart, 175).size == 1999
+  expect arcs_from(chart, 175).map(arc => arc.painted_at).min() == 2
+
+  paint_from(edit chart, 138, copies: 1)
+  expect [138, 175].map(wall => arcs_from(chart, wall).size) == [2001, 1999]
+}

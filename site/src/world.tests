@@ -94,6 +94,19 @@ test "after five minutes of clicking, the map still has every arc that was paint
   expect world.chart.arcs == painted
 }
 
+test "a map that was filled at the start still charts the flight home" {
+  set_time_limit(30m)
+  var world = clicking_at_the_start(minutes: 22).0
+  set_off = world.time()
+  world.let_go()
+  while world.homecoming is none and world.time() < set_off + 120 { world.step() }
+  homecoming = world.homecoming else panic("the bird isn't home")
+  expect (homecoming.time - set_off - 91).abs() < 1
+  expect world.chart.arcs.size == 4000
+  expect world.chart.arcs.count(arc => arc.painted_at > set_off) >= 580
+  expect homecoming.percent_charted == 65
+}
+
 // The bird flies along the east wall of a room, where `beyond` may be just one cell away.
 fn chart_beside(beyond: [Box]) -> Chart {
   room = Box { left: 105, top: 100, right: 145, bottom: 190 }
