@@ -7,6 +7,14 @@ import ./grid { Cell, cell_count }
 // A long stay in one cave would otherwise slow the drawing without limit.
 const most_arcs = 4000
 
+// A full map forgets where it's most crowded, which is judged by squares of this many cells a side.
+// They're numbered in rows from the top left.
+const square_side = 16
+const squares_across = grid.width / square_side
+const square_count = squares_across * (grid.height / square_side)
+
+type Square = Int where 0 <= it < square_count
+
 // An arc runs this far to each side of its echo, in cells, unless it would curl around the bird.
 const arc_reach: F32 = 9
 const widest_angle: F32 = 0.6
@@ -36,6 +44,12 @@ pub fn Arc.of(echo: Echo, time: F32) -> Arc {
 }
 
 pub fn Arc.middle(self) -> Vec2 { @center + @direction * @radius }
+
+// The square that its middle is in, or the nearest one if that's off the grid.
+fn Arc.square(self) -> Square {
+  cell = grid.cell_at(@middle())
+  cell / grid.width / square_side * squares_across + cell % grid.width / square_side
+}
 
 // How far a place is beyond the arc's circle. It's negative on the bird's side.
 pub fn Arc.beyond(self, place: Vec2) -> F32 { (place - @center).length() - @radius }
@@ -74,13 +88,20 @@ pub fn Chart.paint(edit self, echo: Echo, time: F32) {
     identical(arc, Arc.of(echo, time)) or any earlier in old @arcs { identical(arc, earlier) }
   }
 
-  // It loses no arc until it has 4,000, and then just one.
+  // It loses no arc until it has 4,000, and then just the one that's first to go.
   claim if old @arcs.size < 4000 {
     identical(@arcs, old @arcs + [Arc.of(echo, time)])
   } else {
     any gone in 0..4000 {
-      identical(@arcs, (old @arcs).swap_removed(gone) + [Arc.of(echo, time)])
+      is_first_to_go(old @arcs, gone)
+        and identical(@arcs, (old @arcs).swap_removed(gone) + [Arc.of(echo, time)])
     }
+  }
+
+  // A square that has eight arcs or fewer never loses one.
+  claim every square in 0..square_count {
+    before = crowd(old @arcs, square)
+    before > 8 or crowd(@arcs, square) == before + Int(Arc.of(echo, time).square() == square)
   }
 
   arc = Arc.of(echo, time)
@@ -111,8 +132,27 @@ fn Chart.clear_up_to(edit self, arc: Arc) {
 
 // ## The words that those claims use
 
-// The map never shrinks, and until it's full, it begins with all the arcs that it had before.
+// The map never shrinks, and until it's full, it begins with all the arcs that it had before. No
+// square is ever thinned to fewer than eight.
 pub spec fn Chart.has_kept(self, earlier: Chart) -> Bool {
   @arcs.size >= earlier.arcs.size
     and (@arcs.size == 4000 or identical(@arcs[..earlier.arcs.size], earlier.arcs[..]))
+    and every square in 0..square_count {
+      crowd(@arcs, square) >= min(crowd(earlier.arcs, square), 8)
+    }
+}
+
+spec fn crowd(arcs: [Arc], square: Int) -> Int { arcs.count(arc => arc.square() == square) }
+
+// No square has more arcs than this one's. In those that have as many, no arc is fainter, or as
+// faint and earlier.
+spec fn is_first_to_go(arcs: [Arc], at: Int) -> Bool {
+  require 0 <= at < arcs.size
+
+  (arc, most) = (arcs[at], crowd(arcs, arcs[at].square()))
+  every other in arcs {
+    is_fainter = other.strength < arc.strength
+      or (other.strength == arc.strength and other.painted_at < arc.painted_at)
+    crowd(arcs, other.square()) < most or (crowd(arcs, other.square()) == most and not is_fainter)
+  }
 }

@@ -40,6 +40,27 @@ test "a full map forgets its faintest arc" {
   expect chart.arcs.size == most_arcs and chart.arcs.all(arc => arc.radius < 10)
 }
 
+fn square_of_arc_to(x: F32, y: F32) -> Square {
+  arc = Arc.of(echo_from(138), 0)
+  Arc { ..arc, center: vec2(x - 32, y), direction: vec2(1, 0), radius: 32 }.square()
+}
+
+// There are 16 rows of 28 squares.
+test square_of_arc_to {
+  0, 0         => 0
+  15.9, 15.9   => 0
+  16, 15.9     => 1
+  15.9, 16     => 28
+  138, 130.5   => 232
+  447.9, 255.9 => 447
+  -20, 40      => 56
+  470, 40      => 83
+  40, -20      => 2
+  40, 300      => 422
+  -0.5, -0.5   => 0
+  448, 256     => 447
+}
+
 // The echo from a lone flat wall, to the east of a bird at (130, 130). Those from 138 and 142 land
 // in one square, and the one from 175 in another. The further the wall, the fainter its echo.
 fn echo_from(wall: Int) -> Echo { echoes_in(cave_of([Box { ..hall, right: wall }]))[0] }

@@ -55,7 +55,7 @@ pub type World {
   claim @layout.reach[@bird.perch] and @air.is_still_outside(@layout.reach)
   // Only a step paints.
   claim every pub method except [step] { identical(@chart, old @chart) }
-  // Nothing makes the map forget an arc before it's full.
+  // Nothing makes the map forget an arc before it's full, or where it has only a few.
   claim every method { @chart.has_kept(old @chart) }
   // No moth is ever lost, and none appears.
   claim every method { @moths.count() == old @moths.count() }
