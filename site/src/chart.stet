@@ -105,18 +105,50 @@ pub fn Chart.paint(edit self, echo: Echo, time: F32) {
   }
 
   arc = Arc.of(echo, time)
-  if @arcs.size >= most_arcs { @forget_faintest() }
+  if @arcs.size >= most_arcs { @arcs.swap_remove(first_to_go(@arcs)) }
   @arcs.push(arc)
   if not arc.is_ghost { @clear_up_to(arc) }
 }
 
-fn Chart.forget_faintest(edit self) {
-  var faintest = 0
-  for k, arc in @arcs {
-    if arc.strength < @arcs[faintest].strength { faintest = k }
+// The position of the faintest arc in the most crowded squares, or the earliest of several.
+fn first_to_go(arcs: [Arc]) -> Int {
+  proved require not arcs.is_empty()
+  claim 0 <= result < arcs.size and is_first_to_go(arcs, result)
+  claim arcs.size <= 8 * square_count or crowd(arcs, arcs[result].square()) > 8 by {
+    fit_in_squares(arcs, square_count, crowd(arcs, arcs[result].square()))
   }
 
-  _ = @arcs.swap_remove(faintest)
+  squares = arcs.map(arc => arc.square())
+  var crowds = List.filled(square_count, 0)
+  for k, square in squares {
+    invariant crowds.size == square_count
+    invariant every other in 0..square_count { crowds[other] == crowd(arcs[..k], other) }
+
+    crowds[square] += 1
+  }
+
+  var first = 0
+  for k, arc in arcs {
+    invariant 0 <= first < arcs.size
+    invariant every done in 0..k {
+      crowds[squares[done]] < crowds[squares[first]]
+        or (crowds[squares[done]] == crowds[squares[first]]
+          and not arcs[done].fades_before(arcs[first]))
+    }
+
+    (here, most) = (crowds[squares[k]], crowds[squares[first]])
+    if here > most or (here == most and arc.fades_before(arcs[first])) { first = k }
+  }
+
+  first
+}
+
+fn Arc.fades_before(self, other: Arc) -> Bool {
+  if @strength == other.strength {
+    @painted_at < other.painted_at
+  } else {
+    @strength < other.strength
+  }
 }
 
 // The echo came straight back, so the wedge between the bird and the arc is open.
@@ -155,4 +187,13 @@ spec fn is_first_to_go(arcs: [Arc], at: Int) -> Bool {
       or (other.strength == arc.strength and other.painted_at < arc.painted_at)
     crowd(arcs, other.square()) < most or (crowd(arcs, other.square()) == most and not is_fainter)
   }
+}
+
+// If no square has more than `most` arcs, the first few squares hold only so many between them.
+proof fn fit_in_squares(arcs: [Arc], squares: Int, most: Int) {
+  require 0 <= squares <= square_count and most >= 0
+  require every arc in arcs { crowd(arcs, arc.square()) <= most }
+  claim arcs.count(arc => arc.square() < squares) <= squares * most
+
+  if squares > 0 { fit_in_squares(arcs, squares - 1, most) }
 }

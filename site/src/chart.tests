@@ -27,19 +27,6 @@ test "a ghost clears nothing, since it didn't come straight back" {
   expect chart.clearness[cell(152, 130)] == 0
 }
 
-test "a full map forgets its faintest arc" {
-  loud = echoes_in(cave_of([Box { ..hall, right: 138 }]))[0]
-  faint = echoes_in(cave_of([Box { ..hall, right: 175 }]))[0]
-  var chart = Chart()
-  for k in 0..most_arcs {
-    chart.paint(if k == 7 { faint } else { loud }, 0)
-  }
-
-  expect chart.arcs.any(arc => arc.radius > 40)
-  chart.paint(loud, 0)
-  expect chart.arcs.size == most_arcs and chart.arcs.all(arc => arc.radius < 10)
-}
-
 fn square_of_arc_to(x: F32, y: F32) -> Square {
   arc = Arc.of(echo_from(138), 0)
   Arc { ..arc, center: vec2(x - 32, y), direction: vec2(1, 0), radius: 32 }.square()
@@ -103,4 +90,12 @@ test "of squares that are equally crowded, the faintest arc goes, and of those t
 
   paint_from(edit chart, 138, copies: 1)
   expect [138, 175].map(wall => arcs_from(chart, wall).size) == [2001, 1999]
+}
+
+test "a full map keeps its faintest arc, if that's alone in its square" {
+  var chart = Chart()
+  paint_from(edit chart, 138, copies: 7)
+  paint_from(edit chart, 175, copies: 1)
+  paint_from(edit chart, 138, copies: 3993)
+  expect [138, 175].map(wall => arcs_from(chart, wall).size) == [3999, 1]
 }
