@@ -1,0 +1,109 @@
+import test_tabs { BrowserTab, css, wait }
+import ./game { Game, Settings }
+import ./test_pages { hue_at, look, open_cave, open_window }
+
+with test_tabs
+
+// What the page says of its cave: the figures, and how many ticks the trace has reached.
+data Progress { figures: List<Text>, ticks: Int }
+
+fn progress_in(tab: BrowserTab) -> Progress {
+  Progress {
+    figures: tab.texts(css(".figures li")),
+    ticks: (tab.attribute(css("polyline"), "points") else "").words().list().size,
+  }
+}
+
+fn progress_of(twin: Game) -> Progress {
+  world = twin.world
+  Progress {
+    figures: [
+      "Cave {twin.number}",
+      world.clicks.with_noun("click", "clicks"),
+      world.chart.arcs.size.with_noun("arc", "arcs"),
+      "{world.moths.caught.size} of 14 moths",
+    ],
+    ticks: world.ear.readings.size,
+  }
+}
+
+fn tools_that_are_on(tab: BrowserTab) -> List<Text> {
+  commands
+    .map(command => command.label)
+    .filter(label => tab.count(css("nav [aria-label='{label}'][aria-pressed='true']")) == 1)
+}
+
+// A page that has just loaded, and a twin of its game that's at the same tick.
+fn open_with_twin() -> (BrowserTab, Game) {
+  tab = open_cave()
+  tab.set_frame_rate(20)
+  wait(100ms)
+  var twin = Game(1)
+  ticks = progress_in(tab).ticks
+  while twin.world.ear.readings.size < ticks { twin.advance(1.0 / 120.0, Settings {}) }
+  (tab, twin)
+}
+
+// The page goes on just as a twin does that has never been interrupted.
+fn expect_to_play_on(tab: BrowserTab, edit twin: Game, frames: Int) {
+  for _ in 0..frames { twin.advance(0.05, Settings {}) }
+  wait(50ms * frames)
+  expect progress_in(tab) == progress_of(twin)
+  expect tools_that_are_on(tab) == ["Let it fly"]
+}
+
+test "the cave stands still behind the help, and then goes on from the same moment" {
+  set_time_limit(8m)
+  var (tab, twin) = open_with_twin()
+  tab.click("Help")
+  tab.set_frame_rate(2)
+  wait(104s)
+  tab.set_frame_rate(20)
+  wait(1s)
+  expect progress_in(tab) == progress_of(twin)
+
+  tab.click("Close")
+  expect_to_play_on(tab, edit twin, 120)
+  expect twin.world.clicks > 2 and twin.world.bird.perch != twin.world.layout.start
+}
+
+test "N, R and an arrow key do nothing while the help is open, or afterwards" {
+  set_time_limit(8m)
+  var (tab, twin) = open_with_twin()
+  tab.click("Help")
+  for key in ["n", "r", "right"] { tab.press(key) }
+  tab.click("Close")
+  expect_to_play_on(tab, edit twin, 10)
+}
+
+test "an arrow key that's still down when the help closes doesn't take over the bird" {
+  set_time_limit(8m)
+  var (tab, twin) = open_with_twin()
+  tab.click("Help")
+  tab.key_down("down")
+  tab.click("Close")
+  tab.key_repeat("down")
+  expect_to_play_on(tab, edit twin, 10)
+
+  tab.key_up("down")
+  tab.press("down")
+  expect tools_that_are_on(tab).is_empty()
+}
+
+test "a press that's dragged while the help is open doesn't send the bird there" {
+  set_time_limit(8m)
+  tab = open_cave()
+  tab.point_at(css("canvas"), 700.0, 250.0)
+  tab.pointer_down()
+  wait(50ms)
+  tab.press("?")
+  box = tab.bounding_box(css("dialog"))
+  tab.point_at(css("dialog"), 100 - box.x, 250 - box.y)
+  tab.pointer_up()
+  tab.press("escape")
+  look(tab)
+
+  // The ring that marks the bird's goal has a radius of about seven pixels.
+  expect [706.0, 707.0, 708.0].any(x => hue_at(tab, x, 250.0) == :white)
+  expect [106.0, 107.0, 108.0].all(x => hue_at(tab, x, 250.0) == :dark)
+}
