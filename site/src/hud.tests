@@ -1,4 +1,4 @@
-import test_tabs { BrowserTab, css, wait }
+import test_tabs { BrowserTab, TestColor, css, wait }
 import ./game { Game, Settings }
 import ./test_pages { hue_at, look, open_cave, open_window }
 
@@ -106,4 +106,64 @@ test "a press that's dragged while the help is open doesn't send the bird there"
   // The ring that marks the bird's goal has a radius of about seven pixels.
   expect [706.0, 707.0, 708.0].any(x => hue_at(tab, x, 250.0) == :white)
   expect [106.0, 107.0, 108.0].all(x => hue_at(tab, x, 250.0) == :dark)
+}
+
+type WayOut = close | escape | press_outside
+
+fn leave_help(tab: BrowserTab, way: WayOut) {
+  match way {
+    :close => tab.click("Close")
+    :escape => tab.press("escape")
+    :press_outside => {
+      tab.point_at(css("dialog"), -50.0, 50.0)
+      tab.pointer_down()
+      tab.pointer_up()
+    }
+  }
+
+  expect not tab.is_visible("Seeing by clicks")
+}
+
+test "no key that's used in the help changes the game, however the help is opened and left" {
+  set_time_limit(12m)
+  var (tab, twin) = open_with_twin()
+  for key in commands.map(command => command.keys) + ["left", "right", "up", "down"] {
+    for way in WayOut.all {
+      if way == :escape { tab.press("?") } else { tab.click("Help") }
+      tab.press(key)
+      tab.key_down(key)
+      wait(200ms)
+      tab.key_repeat(key)
+      expect progress_in(tab) == progress_of(twin)
+
+      leave_help(tab, way)
+      tab.key_repeat(key)
+      tab.key_up(key)
+      expect not tab.is_visible("Seeing by clicks")
+      expect_to_play_on(tab, edit twin, 2)
+    }
+  }
+}
+
+// A row of pixels through the bird.
+fn strip_of(tab: BrowserTab) -> List<TestColor> {
+  look(tab)
+  List.filled_by(200, x => tab.color_at(css("canvas"), F64(200 + x * 2), 250.0))
+}
+
+test "nothing in the picture moves behind the help, and the settings outlast it" {
+  set_time_limit(8m)
+  tab = open_cave()
+
+  // The camera is still pulling back, and the rock is still fading in.
+  for key in ["f", "m", "s", "r"] { tab.press(key) }
+  wait(100ms)
+  tab.press("?")
+  before = strip_of(tab)
+  wait(1s)
+  expect strip_of(tab) == before
+
+  tab.click("Close")
+  expect tools_that_are_on(tab) == ["Whole cave", "Slow motion", "Show the rock"]
+  expect strip_of(tab) != before
 }
