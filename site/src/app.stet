@@ -54,8 +54,11 @@ task play {
 
     graphics.resize_to_display(canvas, most_pixels: 2_600_000)
     game.resize(F32(max(canvas.width, 1)) / F32(max(canvas.height, 1)))
-    controls.pass_on(edit game)
-    game.advance(seconds, controls.settings)
+    if not controls.shows_help {
+      controls.pass_on(edit game)
+      game.advance(seconds, controls.settings)
+    }
+
     picture.draw(canvas, game, hud.share_above_trace())
     (@progress, @recording) = (Report.of(game), Recording.of(game.world.ear))
   }
@@ -65,6 +68,12 @@ view Page() {
   var listener = shortcuts.Listener()
 
   fn key_down(event: KeyEvent) {
+    if not controls.is_for_the_game(event) {
+      // Space or Enter would press the button that opened the help.
+      event.prevent_default()
+      return
+    }
+
     controls.key_down(event)
     action = @listener.press(event, hud.commands) else return
 

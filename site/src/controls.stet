@@ -12,6 +12,7 @@ pub var shows_help = false
 var pressed = Pointers()
 var is_new_press = false
 var held_keys = Set<Text>()
+var has_new_key_since_help = true
 var wants_click = false
 var wants_next_cave = false
 
@@ -23,8 +24,20 @@ pub fn run(action: Action) {
     :show_rock => @settings.shows_rock = not @settings.shows_rock
     :slow_motion => @settings.is_slow = not @settings.is_slow
     :next_cave => @wants_next_cave = true
-    :help => (@shows_help, @held_keys) = (not @shows_help, Set())
+    :help => toggle_help()
   }
+}
+
+// Whatever is being held down stops guiding the bird, until it's pressed again.
+fn toggle_help() {
+  @shows_help = not @shows_help
+  (@pressed, @held_keys, @has_new_key_since_help) = (Pointers(), Set(), false)
+}
+
+// The help's dialog keeps its keys to itself, but one that's still down when it closes repeats here.
+pub fn is_for_the_game(event: KeyEvent) -> Bool {
+  if not event.repeat { @has_new_key_since_help = true }
+  @has_new_key_since_help
 }
 
 pub fn press(event: PointerEvent) {
