@@ -1,8 +1,10 @@
-import test_tabs { BrowserTab, TestColor, css, wait }
+import test_tabs { BoundingBox, BrowserTab, TestColor, css, wait }
 import ./game { Game, Settings }
 import ./test_pages { hue_at, look, open_cave, open_window }
 
 with test_tabs
+
+// ## The cave waits for the help
 
 // What the page says of its cave: the figures, and how many ticks the trace has reached.
 data Progress { figures: List<Text>, ticks: Int }
@@ -166,4 +168,44 @@ test "nothing in the picture moves behind the help, and the settings outlast it"
   tab.click("Close")
   expect tools_that_are_on(tab) == ["Whole cave", "Slow motion", "Show the rock"]
   expect strip_of(tab) != before
+}
+
+// ## The help fits the window
+
+fn is_inside(inner: BoundingBox, outer: BoundingBox) -> Bool {
+  outer.x <= inner.x
+    and inner.x + inner.width <= outer.x + outer.width
+    and outer.y <= inner.y
+    and inner.y + inner.height <= outer.y + outer.height
+}
+
+fn last_key(tab: BrowserTab) -> BoundingBox {
+  tab.bounding_boxes(css("dialog kbd")).last() else never
+}
+
+// Opens the help in a window of this size, scrolls to its end, and closes it.
+fn expect_help_to_fit(tab: BrowserTab, width: Int, height: Int) {
+  tab.resize(width, height)
+  tab.press("?")
+  wait(500ms)
+  panel = tab.bounding_box(css("dialog"))
+  expect is_inside(panel, BoundingBox { x: 0, y: 0, width: F64(width), height: F64(height) })
+  (heading, close) = (tab.bounding_box(css("h2")), tab.bounding_box("Close"))
+  expect is_inside(heading, panel) and is_inside(close, panel)
+
+  tab.scroll_by(css("dialog"), 0.0, 9000.0)
+  wait(500ms)
+  below_heading = heading.y + heading.height
+  between = BoundingBox { ..panel, y: below_heading, height: close.y - below_heading }
+  expect is_inside(last_key(tab), between)
+  tab.click("Close")
+}
+
+test "the help's heading and all of Close are in view, and scrolling reaches the last key" {
+  set_time_limit(8m)
+  tab = open_cave()
+  tab.set_frame_rate(10)
+  for (width, height) in [(960, 600), (390, 844), (844, 390)] {
+    expect_help_to_fit(tab, width, height)
+  }
 }
