@@ -209,3 +209,12 @@ test "the help's heading and all of Close are in view, and scrolling reaches the
     expect_help_to_fit(tab, width, height)
   }
 }
+
+test "the help fits a window of any shape" {
+  set_time_limit(12m)
+  tab = open_cave()
+  tab.set_frame_rate(4)
+  for width in [100, 200, 320, 568, 1920] {
+    for height in [100, 160, 300, 480, 640, 1080] { expect_help_to_fit(tab, width, height) }
+  }
+}
