@@ -44,9 +44,28 @@ figcaption .air { margin-right: auto; }
 .caption strong { display: block; font: 1.25rem/1.4 var(--font-heading); color: #f2e9da; }
 .caption button { flex: none; text-shadow: none; }
 
-dialog { background: #0c1324; border-color: #222d47; }
-dialog h2 { outline: none; }
+/* The help's heading and button stay in view. In a tiny window, they and the gaps shrink to fit. */
+dialog {
+  --space: min(0.75rem, 3vmin);
+  display: flex;
+  flex-direction: column;
+  gap: var(--space);
+  max-width: calc(100vw - 2 * var(--space));
+  max-height: calc(100dvh - 2 * var(--space));
+  padding: calc(2 * var(--space));
+  background: #0c1324;
+  border-color: #222d47;
+}
+dialog > * { flex: none; margin: 0; }
+.instructions { flex: 0 1 auto; overflow-y: auto; margin-inline: calc(-1 * var(--space)); padding-inline: var(--space); border-radius: 0.25rem; }
+.instructions:focus-visible { outline: 1px solid #4a5b82; }
 dialog p { color: #cdd6e6; }
+
+@media (max-width: 10rem), (max-height: 10rem) {
+  dialog { width: 27rem; }
+  dialog :is(h2, button) { font-size: 11vmin; }
+  dialog button { height: auto; min-height: 0; padding-block: 0; }
+}
 
 @media (max-width: 44rem) {
   main { grid-template: "heading" auto "." 1fr "caption" auto "trace" auto "tools" auto / 1fr; padding: 0.9rem; }

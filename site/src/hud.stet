@@ -117,26 +117,28 @@ pub view Caption(report: Report) {
 
 pub view Help() {
   <dialog.Dialog aria-label="How to play" on.close={controls.run(:help)}>
-    // The focus would otherwise start at Close, and scroll a small window to the end.
-    <h2 tabindex="-1" autofocus>"Seeing by clicks"</h2>
-    <p>
-      "Each click is a "
-      <span class="air">"ripple of air"</span>
-      ". When one comes back, the bird paints an "
-      <span class="wall">"arc"</span>
-      " at the distance that it must have come from. Arcs from several perches pile up into walls."
-    </p>
-    <p>
-      "A ripple that bounces twice comes back late, and paints a "
-      <span class="phantom">"ghost"</span>
-      " where there may be nothing. Click again too soon, and old echoes are mistaken for new ones."
-    </p>
-    <p>
-      "Press, drag or use the arrow keys to fly. Ripples light up "
-      <span class="moth">"moths"</span>
-      " for the chicks. Reach the nest, and you'll see how true your map was."
-    </p>
-    <shortcuts.Sheet commands={commands}/>
+    <h2>"Seeing by clicks"</h2>
+    // Only this part scrolls. It starts with the focus, so that the keys can scroll it.
+    <div class="instructions" role="region" aria-label="Instructions" tabindex="0" autofocus>
+      <p>
+        "Each click is a "
+        <span class="air">"ripple of air"</span>
+        ". When one comes back, the bird paints an "
+        <span class="wall">"arc"</span>
+        " at the distance that it must have come from. Arcs from several perches pile up into walls."
+      </p>
+      <p>
+        "A ripple that bounces twice comes back late, and paints a "
+        <span class="phantom">"ghost"</span>
+        " where there may be nothing. Click again too soon, and old echoes are mistaken for new ones."
+      </p>
+      <p>
+        "Press, drag or use the arrow keys to fly. Ripples light up "
+        <span class="moth">"moths"</span>
+        " for the chicks. Reach the nest, and you'll see how true your map was."
+      </p>
+      <shortcuts.Sheet commands={commands}/>
+    </div>
     <footer><button class="primary" on.click={controls.run(:help)}>"Close"</button></footer>
   </dialog.Dialog>
 }

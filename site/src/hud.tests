@@ -1,4 +1,4 @@
-import test_tabs { BoundingBox, BrowserTab, TestColor, css, wait }
+import test_tabs { BoundingBox, BrowserTab, TestColor, becomes_true, css, wait }
 import ./game { Game, Settings }
 import ./test_pages { hue_at, look, open_cave, open_window }
 
@@ -193,7 +193,7 @@ fn expect_help_to_fit(tab: BrowserTab, width: Int, height: Int) {
   (heading, close) = (tab.bounding_box(css("h2")), tab.bounding_box("Close"))
   expect is_inside(heading, panel) and is_inside(close, panel)
 
-  tab.scroll_by(css("dialog"), 0.0, 9000.0)
+  tab.scroll_by(css(".instructions"), 0.0, 9000.0)
   wait(500ms)
   below_heading = heading.y + heading.height
   between = BoundingBox { ..panel, y: below_heading, height: close.y - below_heading }
@@ -217,4 +217,16 @@ test "the help fits a window of any shape" {
   for width in [100, 200, 320, 568, 1920] {
     for height in [100, 160, 300, 480, 640, 1080] { expect_help_to_fit(tab, width, height) }
   }
+}
+
+test "the keys scroll the help's text as soon as it opens" {
+  set_time_limit(8m)
+  tab = open_window(844, 390)
+  wait(50ms)
+  tab.press("?")
+  wait(500ms)
+  close = tab.bounding_box("Close")
+  expect last_key(tab).y > close.y
+  tab.press("end")
+  expect becomes_true(2s, () => last_key(tab).y < close.y)
 }
