@@ -121,7 +121,6 @@ fn first_to_go(arcs: [Arc]) -> Int {
   squares = arcs.map(arc => arc.square())
   var crowds = List.filled(square_count, 0)
   for k, square in squares {
-    invariant crowds.size == square_count
     invariant every other in 0..square_count { crowds[other] == crowd(arcs[..k], other) }
 
     crowds[square] += 1
@@ -129,7 +128,6 @@ fn first_to_go(arcs: [Arc]) -> Int {
 
   var first = 0
   for k, arc in arcs {
-    invariant 0 <= first < arcs.size
     invariant every done in 0..k {
       crowds[squares[done]] < crowds[squares[first]]
         or (crowds[squares[done]] == crowds[squares[first]]
