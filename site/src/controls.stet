@@ -34,7 +34,8 @@ fn toggle_help() {
   (@pressed, @held_keys, @has_new_key_since_help) = (Pointers(), Set(), false)
 }
 
-// The help's dialog keeps its keys to itself, but one that's still down when it closes repeats here.
+// The help's dialog keeps its keys to itself, but one that's still down when it closes repeats
+// here.
 pub fn is_for_the_game(event: KeyEvent) -> Bool {
   if not event.repeat { @has_new_key_since_help = true }
   @has_new_key_since_help
