@@ -144,6 +144,38 @@ test "a carved cave is mapped the same when its sealed chamber is filled in" {
   expect one.chart.arcs.size > 10 and one.chart == other.chart
 }
 
+// ## Free play
+// These figures are from before there were hunts. A sum of perches notices any change of path.
+
+test "left alone in cave 1, the bird is home in 88 seconds, with 71 clicks, 12 moths and 61%" {
+  set_time_limit(8m)
+  var world = World(carving.carve(1)), perches = 0
+  while world.homecoming is none and world.time() < 120 {
+    world.step()
+    perches += world.bird.perch
+  }
+
+  expect world.homecoming == Homecoming { time: 87.8, moths: 12, percent_charted: 61 }
+  expect world.clicks == 71 and perches == 634_738_908
+}
+
+test "in free play, a guided bird clicks freely, and keeps its moths however it hits the rock" {
+  set_time_limit(4m)
+  var world = World(carving.carve(1)), perches = 0
+  goals = [(67.5, 202.5), (91.5, 196.5), (91.5, 100.0), (200.0, 178.5)]
+  for (x, y) in goals[..] + goals {
+    world.send_to(shading.vec2(F32(x), F32(y)))
+    for step in 0..600 {
+      if step % 250 == 0 { world.ask_for_click() }
+      world.step()
+      perches += world.bird.perch
+    }
+  }
+
+  expect world.clicks == 37 and world.moths.caught.size == 2 and world.chart.arcs.size == 198
+  expect perches == 395_866_314
+}
+
 // ## Rough play
 // The proofs cover only the calls that return, so these look for panics, and for floats gone wrong.
 
