@@ -2,6 +2,7 @@
 import shading { Camera2d, Vec2, saturate }
 import ./camera { Camera }
 import ./carving { Layout, Sketch }
+import ./numbering { CaveNumber }
 import ./world { World, step_seconds }
 
 // A bird that's flying by itself rests this long at its nest, and then starts on the next cave.
@@ -17,23 +18,24 @@ pub data Settings {
   is_slow: Bool = false,
 }
 
-// Caves are numbered from 1. `lamp` goes to 1.0 while the rock is shown. `unspent` is the time that
+// `lamp` goes to 1.0 while the rock is shown. `unspent` is the time that
 // the world has yet to be stepped through.
 pub type Game {
-  pub readonly number: Int,
+  pub readonly number: CaveNumber,
   pub readonly world: World,
   pub readonly lamp: F32 = 0,
   camera: Camera,
   aspect: F32 = 1.6,
   unspent: F32 = step_seconds / 4,
 }
-  // Only going on to another cave throws the map away.
-  claim every method {
-    @number > old @number or @world.chart.has_kept(old @world.chart)
+  // Only beginning a cave throws the map away.
+  claim every method except [go_to] {
+    @number == numbering.after(old @number)
+      or (@number == old @number and @world.chart.has_kept(old @world.chart))
   }
 
 // The cave is carved from its number, unless there's a sketch of it.
-pub fn Game.new(number: Int, take sketch: Sketch? = none) -> Game {
+pub fn Game.new(number: CaveNumber, take sketch: Sketch? = none) -> Game {
   world = World(if sketch is some(given) { Layout(given) } else { carving.carve(number) })
   Game { number, camera: Camera(world.bird.place), world }
 }
@@ -53,7 +55,13 @@ pub fn Game.push(edit self, direction: Vec2) {
 
 pub fn Game.click(edit self) { @world.ask_for_click() }
 
-pub fn Game.next_cave(edit self) { self = Game { ..Game(@number + 1), aspect: @aspect } }
+pub fn Game.go_to(edit self, number: CaveNumber) {
+  claim @number == number and @world.chart.arcs.is_empty()
+
+  self = Game { ..Game(number), aspect: @aspect }
+}
+
+pub fn Game.next_cave(edit self) { @go_to(numbering.after(@number)) }
 
 pub fn Game.advance(edit self, frame_seconds: F32, settings: Settings) {
   seconds = min(frame_seconds, longest_frame)

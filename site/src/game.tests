@@ -36,3 +36,14 @@ test "after a rest at home, it goes on to the next cave only if it flies itself"
   play(edit game, 2, Settings { flies_itself })
   expect game.number == (if flies_itself { 2 } else { 1 })
 }
+
+test "any cave can be begun afresh, and after 9999 comes 1" {
+  set_time_limit(2m)
+  var game = Game(9999)
+  play(edit game, 1, Settings {})
+  expect not game.world.chart.arcs.is_empty()
+  game.go_to(9999)
+  expect game.number == 9999 and game.world.chart.arcs.is_empty() and game.world.time() == 0
+  game.next_cave()
+  expect game.number == 1 and game.world.bird.place == vec2(61.5, 178.5)
+}
