@@ -16,7 +16,14 @@ const catching_distance: F32 = 5.5
 const startling_pressure: F32 = F32(air.click_pressure) / 22
 
 // `glow` goes from 0.0 to 1.0. A moth `is_noticed` once it has glowed brightly.
-pub data Moth { haunt: Vec2, place: Vec2, phase: F32, glow: F32 = 0, is_noticed: Bool = false }
+pub data Moth {
+  haunt: Vec2,
+  place: Vec2,
+  phase: F32,
+  glow: F32 = 0,
+  is_noticed: Bool = false,
+  has_escaped: Bool = false,
+}
 
 // `caught` is in the order in which they trail behind the bird.
 pub type Moths { pub readonly free: List<Moth>, pub readonly caught: List<Moth> = [] }
@@ -47,6 +54,9 @@ fn is_good_haunt(layout: Layout, cell: grid.Cell) -> Bool {
 
 pub fn Moths.count(self) -> Int { @free.size + @caught.size }
 
+// How many different moths have been caught, including any that have escaped since.
+pub fn Moths.ever_caught(self) -> Int { @caught.size + @free.count(moth => moth.has_escaped) }
+
 pub fn Moths.step(edit self, around: Air, bird: Vec2, time: F32, seconds: F32) {
   // A moth is either free or caught, and none is ever lost.
   claim @count() == old @count()
@@ -64,6 +74,17 @@ fn Moths.react(edit self, pressures: [Int], bird: Vec2, time: F32, seconds: F32)
   if @free.find_where(moth => (moth.place - bird).length() < catching_distance) is some(k) {
     @caught.push(Moth { ..@free.remove(k), glow: 1 })
   }
+}
+
+// The moth that was caught last, if there is one, is at once back where it lived, unlit.
+pub fn Moths.free_latest(edit self, time: F32) {
+  moth = @caught.pop() else return
+  @free.push(Moth {
+    haunt: moth.haunt,
+    place: moth.place_at(time),
+    phase: moth.phase,
+    has_escaped: true,
+  })
 }
 
 // The caught moths trail after `head` in a line.

@@ -32,6 +32,24 @@ test "a moth that the bird comes near is caught, and follows it" {
   expect 128 < moths.caught[0].place.x < 136
 }
 
+test "the moth that was caught last is the first to be freed, and counts once however often it's caught" {
+  around = Air(cave_of([hall]))
+  var moths = Moths { free: [moth_at(100, 130), moth_at(180, 130), moth_at(140, 50)] }
+  moths.free_latest(0)
+  expect moths.free.size == 3 and moths.ever_caught() == 0
+
+  moths.step(around, vec2(180, 130), 0, 0.01)
+  for _ in 0..3 {
+    moths.step(around, vec2(102, 130), 0, 0.01)
+    expect moths.caught.size == 2 and moths.ever_caught() == 2
+    moths.follow(vec2(150, 200), 0.1)
+    moths.free_latest(0)
+    expect moths.caught.map(moth => moth.haunt) == [vec2(180, 130)] and moths.ever_caught() == 2
+    freed = moths.free.first_where(moth => moth.haunt == vec2(100, 130)) else never
+    expect (freed.place - freed.haunt).length() <= 5 and freed.glow == 0 and not freed.is_noticed
+  }
+}
+
 test "every moth flutters in air that the bird can fly to" {
   layout = carving.carve(each(1..=8))
   flights = carving.distances_from(layout.start, at => layout.cave.has_room(at))
