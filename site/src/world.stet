@@ -7,6 +7,7 @@ import ./carving { Layout }
 import ./chart { Arc, Chart }
 import ./ear { Ear }
 import ./grid { Cell }
+import ./hunt { Hunt, clicks_per_moth, first_clicks }
 import ./moths { Moths }
 import ./pilot { Pilot }
 import ./survey
@@ -29,7 +30,8 @@ const nest_radius: F32 = 9
 
 pub data Homecoming { time: F32, moths: Int, percent_charted: Int }
 
-// `goal` is where the bird is heading. The pilot chooses it, unless the bird `is_guided`.
+// `goal` is where the bird is heading. The pilot chooses it, unless the bird `is_guided`. In free
+// play, there's no `hunt`.
 pub type World {
   pub readonly layout: Layout,
   pub readonly air: Air,
@@ -41,6 +43,7 @@ pub type World {
   pub readonly clicks: Int = 0,
   pub readonly is_guided: Bool = false,
   pub readonly homecoming: Homecoming? = none,
+  pub readonly hunt: Hunt? = none,
   pilot: Pilot = Pilot(),
   steps: Int = 0,
 }
@@ -60,7 +63,7 @@ pub type World {
   // No moth is ever lost, and none appears.
   claim every method { @moths.count() == old @moths.count() }
 
-pub fn World.new(take layout: Layout) -> World {
+pub fn World.new(take layout: Layout, is_hunt: Bool = false) -> World {
   // The map starts blank.
   claim result.chart.arcs.is_empty()
   claim every clearness in result.chart.clearness { clearness == 0 }
@@ -71,6 +74,8 @@ pub fn World.new(take layout: Layout) -> World {
     ear: Ear(bird.place),
     moths: Moths(layout),
     goal: bird.place,
+    is_guided: is_hunt,
+    hunt: if is_hunt { Hunt() } else { none },
     bird,
     layout,
   }
@@ -89,6 +94,11 @@ pub fn World.daylight(self) -> F32 {
   if @homecoming is some(homecoming) { (@time() - homecoming.time) * 130 } else { 0 }
 }
 
+// In free play there's no limit.
+pub fn World.clicks_left(self) -> Int? {
+  if @hunt is none { none } else { first_clicks + clicks_per_moth * @moths.ever_caught() - @clicks }
+}
+
 pub fn World.send_to(edit self, goal: Vec2) { (@goal, @is_guided) = (goal, true) }
 
 // Leaves the bird to find its own way.
@@ -100,6 +110,7 @@ pub fn World.ask_for_click(edit self) {
 }
 
 fn World.click(edit self) {
+  if @clicks_left() == 0 { return }
   @air.click(@bird.perch)
   @ear = Ear(grid.middle_of(@bird.perch))
   @clicks += 1
@@ -145,6 +156,7 @@ fn World.fly(edit self) {
   proof @air.cave.holds_shape(@layout.reach, @bird.perch)
   if @bird.fly(@air.cave, @goal, step_seconds) is some(toward_rock) {
     @pilot.bump(@bird.place, toward_rock)
+    if edit @hunt is some(hunt) and hunt.touch_rock(@steps) { @moths.free_latest(@time()) }
   }
 }
 
@@ -168,8 +180,9 @@ fn World.notice_nest(edit self) {
 }
 
 // It clicks again once the last echoes are in, if it has somewhere new to click from. Daylight
-// makes that needless.
+// makes that needless, and in a hunt it's up to the player.
 fn World.is_ready_to_click(self) -> Bool {
+  if @hunt is not none { return false }
   has_moved = (@bird.place - @ear.origin).length() > 3
   not @ear.is_listening() and (has_moved or not @is_guided) and @homecoming is none
 }

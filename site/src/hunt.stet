@@ -1,0 +1,19 @@
+// A hunt is a flight on which clicks are scarce and rock hurts. Its times are in the world's steps.
+import ./world { steps_per_second }
+
+pub const first_clicks = 12
+pub const clicks_per_moth = 2
+
+// After a knock, rock is harmless for this long.
+const steps_of_grace = 2 * steps_per_second
+
+pub type Hunt { pub readonly knocks: Int = 0, pub readonly last_knock: Int? = none }
+
+pub fn Hunt.new() -> Hunt { Hunt {} }
+
+// Returns whether that's a knock.
+pub fn Hunt.touch_rock(edit self, step: Int) -> Bool {
+  if @last_knock is some(last) and step - last < steps_of_grace { return false }
+  (@knocks, @last_knock) = (@knocks + 1, step)
+  true
+}
