@@ -24,12 +24,13 @@ pub type Game {
   pub readonly number: CaveNumber,
   pub readonly world: World,
   pub readonly lamp: F32 = 0,
+  began_as_hunt: Bool = false,
   camera: Camera,
   aspect: F32 = 1.6,
   unspent: F32 = step_seconds / 4,
 }
   // Only beginning a cave throws the map away.
-  claim every method except [go_to] {
+  claim every method except [begin, go_to, start_hunt] {
     @number == numbering.after(old @number)
       or (@number == old @number and @world.chart.has_kept(old @world.chart))
   }
@@ -58,13 +59,35 @@ pub fn Game.click(edit self) { @world.ask_for_click() }
 pub fn Game.go_to(edit self, number: CaveNumber) {
   claim @number == number and @world.chart.arcs.is_empty()
 
-  self = Game { ..Game(number), aspect: @aspect }
+  @begin(number, carving.carve(number), is_hunt: @world.hunt is not none)
 }
 
 pub fn Game.next_cave(edit self) { @go_to(numbering.after(@number)) }
 
+pub fn Game.start_hunt(edit self) {
+  claim @number == old @number and @world.chart.arcs.is_empty()
+
+  @begin(@number, copy @world.layout, is_hunt: true)
+}
+
+fn Game.begin(edit self, number: CaveNumber, take layout: Layout, is_hunt: Bool) {
+  world = World(layout, is_hunt: is_hunt)
+  self = Game {
+    number,
+    camera: Camera(world.bird.place),
+    world,
+    began_as_hunt: is_hunt,
+    aspect: @aspect,
+  }
+}
+
+pub fn Game.give_up_hunt(edit self) { @world.give_up_hunt() }
+
+pub fn Game.has_given_up(self) -> Bool { @began_as_hunt and @world.hunt is none }
+
 pub fn Game.advance(edit self, frame_seconds: F32, settings: Settings) {
   seconds = min(frame_seconds, longest_frame)
+  if settings.shows_rock { @give_up_hunt() }
   if settings.flies_itself { @world.let_go() } else { @world.send_to(@world.goal) }
   @unspent += if settings.is_slow { seconds / 4 } else { seconds }
   while @unspent >= step_seconds {

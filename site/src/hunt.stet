@@ -7,13 +7,25 @@ pub const clicks_per_moth = 2
 // After a knock, rock is harmless for this long.
 const steps_of_grace = 2 * steps_per_second
 
-pub type Hunt { pub readonly knocks: Int = 0, pub readonly last_knock: Int? = none }
+// The result of a hunt that reached the nest.
+pub data Score { moths: Size, clicks: Size, knocks: Size, seconds: Size }
+
+pub type Hunt {
+  pub readonly knocks: Size = 0,
+  pub readonly last_knock: Int? = none,
+  pub readonly score: Score? = none,
+}
 
 pub fn Hunt.new() -> Hunt { Hunt {} }
 
-// Returns whether that's a knock.
+// Returns whether that's a knock. Once the bird is home, it never is.
 pub fn Hunt.touch_rock(edit self, step: Int) -> Bool {
+  if @score is not none { return false }
   if @last_knock is some(last) and step - last < steps_of_grace { return false }
   (@knocks, @last_knock) = (@knocks + 1, step)
   true
+}
+
+pub fn Hunt.finish(edit self, moths: Size, clicks: Size, seconds: Size) {
+  @score = Score { moths, clicks, knocks: @knocks, seconds }
 }

@@ -42,34 +42,36 @@ spec fn are_twins(one: World, other: World) -> Bool {
     and identical(one.moths, other.moths)
     and identical(one.pilot, other.pilot)
     and identical(one.goal, other.goal)
+    and identical(one.hunt, other.hunt)
     and one.clicks == other.clicks
     and one.is_guided == other.is_guided
     and (one.homecoming is none) == (other.homecoming is none)
 }
 
 // Moths are placed by the depths, and can lure the bird, so they have to start alike too.
-pub proof fn start_as_twins(one: Layout, other: Layout) {
+pub proof fn start_as_twins(one: Layout, other: Layout, is_hunt: Bool) {
   require one.reach == other.reach and one.start == other.start and one.nest == other.nest
   require every cell in 0..grid.cell_count {
     if one.reach[cell] { one.cave.carries[cell] == other.cave.carries[cell] }
   }
 
   require identical(Moths(one), Moths(other))
-  claim if begun(one) is some(a) and begun(other) is some(b) { are_twins(a, b) }
+  claim if begun(one, is_hunt) is some(a) and begun(other, is_hunt) is some(b) { are_twins(a, b) }
 
   walled_off.starts_alike(one.cave, other.cave, one.reach)
 }
 
-fn begun(layout: Layout) -> World? { World(layout) }
+fn begun(layout: Layout, is_hunt: Bool) -> World? { World(layout, is_hunt: is_hunt) }
 
 // Each way that other modules can change a world.
-pub type Move = step | send_to(Vec2) | let_go | ask_for_click
+pub type Move = step | send_to(Vec2) | let_go | give_up_hunt | ask_for_click
 
 fn played(take world: World, move: Move) -> World? {
   match move {
     :step => return stepped(world)
     :send_to(goal) => world.send_to(goal)
     :let_go => world.let_go()
+    :give_up_hunt => world.give_up_hunt()
     :ask_for_click => world.ask_for_click()
   }
 

@@ -7,7 +7,7 @@ import ./carving { Layout }
 import ./chart { Arc, Chart }
 import ./ear { Ear }
 import ./grid { Cell }
-import ./hunt { Hunt, clicks_per_moth, first_clicks }
+import ./hunt { Hunt, Score, clicks_per_moth, first_clicks }
 import ./moths { Moths }
 import ./pilot { Pilot }
 import ./survey
@@ -87,12 +87,19 @@ pub fn World.new(take layout: Layout, is_hunt: Bool = false) -> World {
 // In seconds since the bird came into this cave.
 pub fn World.time(self) -> F32 { F32(@steps) * step_seconds }
 
+pub fn World.whole_seconds(self) -> Int { @steps / steps_per_second }
+
 pub fn World.nest(self) -> Vec2 { grid.middle_of(@layout.nest) }
 
 // How far daylight has spread from the nest, in cells.
 pub fn World.daylight(self) -> F32 {
   if @homecoming is some(homecoming) { (@time() - homecoming.time) * 130 } else { 0 }
 }
+
+// It's none until a hunt has reached the nest.
+pub fn World.score(self) -> Score? { @hunt?.score }
+
+pub fn World.is_hunting(self) -> Bool { @hunt is not none and @score() is none }
 
 // In free play there's no limit.
 pub fn World.clicks_left(self) -> Int? {
@@ -102,7 +109,13 @@ pub fn World.clicks_left(self) -> Int? {
 pub fn World.send_to(edit self, goal: Vec2) { (@goal, @is_guided) = (goal, true) }
 
 // Leaves the bird to find its own way.
-pub fn World.let_go(edit self) { @is_guided = false }
+pub fn World.let_go(edit self) {
+  @give_up_hunt()
+  @is_guided = false
+}
+
+// The cave goes on as free play. A hunt that has reached the nest stays as it is.
+pub fn World.give_up_hunt(edit self) { if @is_hunting() { @hunt = none } }
 
 // Clicking before the last echoes are in is allowed, though they're then taken for the new click's.
 pub fn World.ask_for_click(edit self) {
@@ -174,6 +187,8 @@ fn World.notice_nest(edit self) {
   if @homecoming is not none or (@bird.place - @nest()).length() > nest_radius { return }
   percent_charted = survey.percent_charted(@layout, @chart.arcs)
   @homecoming = Homecoming { time: @time(), moths: @moths.caught.size, percent_charted }
+  seconds = @whole_seconds()
+  if edit @hunt is some(hunt) { hunt.finish(@moths.caught.size, @clicks, seconds) }
 
   // It settles on the rim, and not on top of the chicks.
   @goal = @nest() + (@bird.place - @nest()) * 0.8
