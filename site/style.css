@@ -11,18 +11,19 @@ main {
   position: fixed;
   inset: 0;
   display: grid;
-  grid-template: "heading heading tools" auto ". . ." 1fr "trace caption caption" auto / 17rem 1fr auto;
-  gap: 0.75rem 2rem;
+  grid-template: "heading heading tools tools" auto ". . . ." 1fr "trace caption caption click" auto / 17rem 1fr auto auto;
+  row-gap: 0.75rem;
   padding: 1.1rem 1.4rem;
   color: #b4bfd4;
 }
-main > :is(header, nav, figure, .caption) { position: relative; margin: 0; pointer-events: none; user-select: none; }
+main > :where(header, nav, figure, .caption) { position: relative; margin: 0; pointer-events: none; user-select: none; }
 main > * button { pointer-events: auto; }
 
 .air { color: #62d3e8; }
 .wall { color: #f7bb62; }
 .phantom { color: #b58af0; }
 .moth { color: #b9e88b; }
+.knock { color: #ff8a7a; }
 
 header { grid-area: heading; text-shadow: 0 0 0.5rem #04060d; }
 h1 { margin: 0; font-size: 1.45rem; font-weight: 400; letter-spacing: 0.02em; color: #f2e9da; }
@@ -39,10 +40,17 @@ figure :is(line, polyline) { fill: none; stroke: currentColor; stroke-width: 1.3
 figcaption { display: flex; gap: 0.8rem; margin-top: 0.25rem; font-size: 0.75rem; }
 figcaption .air { margin-right: auto; }
 
-.caption { grid-area: caption; align-self: end; justify-self: end; display: flex; align-items: center; gap: 1.2rem; text-align: right; text-shadow: 0 0 0.5rem #04060d; }
+.caption { grid-area: caption; align-self: end; justify-self: end; margin-left: 1.5rem; display: flex; align-items: center; gap: 1.2rem; text-align: right; text-shadow: 0 0 0.5rem #04060d; }
 .caption p { margin: 0; }
 .caption strong { display: block; font: 1.25rem/1.4 var(--font-heading); color: #f2e9da; }
 .caption button { flex: none; text-shadow: none; }
+.caption .link { position: relative; white-space: nowrap; }
+.caption .link::after { content: ""; position: absolute; inset: -0.6rem -0.3rem; }
+.choices { flex: none; display: flex; gap: 0.5rem; }
+
+.clicker { grid-area: click; position: relative; align-self: end; width: 4.25rem; height: 4.25rem; margin-left: 0.75rem; padding: 0; border: 1px solid; border-radius: 50%; color: #62d3e8; background: #0a1222e6; touch-action: none; user-select: none; }
+.clicker:active { background: #17394a; }
+.clicker.spent { color: #6b7690; }
 
 /* The help's heading and button stay in view. In a tiny window, they and the gaps shrink to fit. */
 dialog {
@@ -68,15 +76,15 @@ dialog p { color: #cdd6e6; }
 }
 
 @media (max-width: 44rem) {
-  main { grid-template: "heading" auto "." 1fr "caption" auto "trace" auto "tools" auto / 1fr; padding: 0.9rem; }
+  main { grid-template: "heading heading" auto ". ." 1fr "caption caption" auto "trace click" auto "tools tools" auto / 1fr auto; padding: 0.9rem; }
   nav { justify-content: space-between; }
   figure svg { height: 2.2rem; }
-  .caption { justify-self: center; flex-direction: column; gap: 0.5rem; text-align: center; }
+  .caption { justify-self: center; margin-left: 0; flex-direction: column; gap: 0.5rem; font-size: min(1em, 4.1vw); text-align: center; }
 }
 
 /* A phone on its side has no height to stack them in, so they go back to the corners. */
 @media (min-width: 32rem) and (max-width: 44rem) and (orientation: landscape) {
-  main { grid-template: "heading heading tools" auto ". . ." 1fr "trace caption caption" auto / 13rem 1fr auto; column-gap: 1rem; }
-  .caption { justify-self: end; flex-direction: row; font-size: 0.85rem; text-align: right; }
+  main { grid-template: "heading heading tools tools" auto ". . . ." 1fr "trace caption caption click" auto / 13rem 1fr auto auto; }
+  .caption { justify-self: end; margin-left: 1rem; flex-direction: row; font-size: 0.85rem; text-align: right; }
   .caption strong { font-size: 1rem; }
 }

@@ -98,6 +98,7 @@ view Page() {
       <hud.Toolbar/>
       <hud.Trace recording={@recording}/>
       <hud.Caption report={progress}/>
+      if progress.hunt is some(hunt) { <hud.ClickButton clicks_left={hunt.clicks_left}/> }
     }
     if controls.shows_help { <hud.Help/> }
     <tooltips.Tooltips/>

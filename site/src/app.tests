@@ -6,15 +6,11 @@ import ./carving { Sketch }
 import ./game { Settings }
 import ./grid
 import ./test_caves { Box, cell, hall, sketch_of, without_sealed_chamber }
-import ./test_pages { hue_at, hues_at, look, open_cave, open_window, play }
+import ./test_pages { figures, hue_at, hues_at, is_on, look, open_cave, open_window, play }
 
 with test_tabs
 
 const guided = Settings { flies_itself: false }
-
-fn figures(tab: BrowserTab) -> List<Text> { tab.texts(css(".figures li")) }
-
-fn is_on(tab: BrowserTab, tool: Str) -> Bool { tab.attribute(tool, "aria-pressed") == "true" }
 
 test "the figures and the trace follow the first click" {
   set_time_limit(8m)
@@ -86,8 +82,9 @@ test "holding any key does just what one press does, except that Space keeps cli
     tapped.press(command.keys)
     hold(held, command.keys, repeats: 1)
     expect figures(held)[0] == figures(tapped)[0]
+    expect held.is_visible("Click") == tapped.is_visible("Click")
     expect held.is_visible("Seeing by clicks") == tapped.is_visible("Seeing by clicks")
-    if command.id != :help {
+    if command.id is not (:hunt | :help) {
       expect is_on(held, command.label) == is_on(tapped, command.label)
     }
   }

@@ -4,7 +4,18 @@ import shading { Vec2, vec2 }
 import ./game { Game, Settings }
 import ./pointers { Pointers }
 
-pub type Action = click | fly_itself | whole_cave | show_rock | slow_motion | next_cave | help
+pub type Action =
+  | click
+  | fly_itself
+  | whole_cave
+  | show_rock
+  | slow_motion
+  | next_cave
+  | hunt
+  | help
+
+// Several can come between two frames, and then their order matters.
+type Request = next_cave | start_hunt | give_up_hunt
 
 pub var settings = Settings {}
 pub var shows_help = false
@@ -14,18 +25,32 @@ var is_new_press = false
 var held_keys = Set<Text>()
 var has_new_key_since_help = true
 var wants_click = false
-var wants_next_cave = false
+var requests: List<Request> = []
 
 pub fn run(action: Action) {
   match action {
     :click => @wants_click = true
-    :fly_itself => @settings.flies_itself = not @settings.flies_itself
+    :fly_itself => {
+      @settings.flies_itself = not @settings.flies_itself
+      if @settings.flies_itself { @requests.push(:give_up_hunt) }
+    }
     :whole_cave => @settings.shows_whole_cave = not @settings.shows_whole_cave
-    :show_rock => @settings.shows_rock = not @settings.shows_rock
+    :show_rock => {
+      @settings.shows_rock = not @settings.shows_rock
+      if @settings.shows_rock { @requests.push(:give_up_hunt) }
+    }
     :slow_motion => @settings.is_slow = not @settings.is_slow
-    :next_cave => @wants_next_cave = true
+    :next_cave => @requests.push(:next_cave)
+    :hunt => {
+      turn_off_aids()
+      @requests.push(:start_hunt)
+    }
     :help => toggle_help()
   }
+}
+
+fn turn_off_aids() {
+  (@settings.flies_itself, @settings.shows_rock) = (false, false)
 }
 
 // Whatever is being held down stops guiding the bird, until it's pressed again.
@@ -82,11 +107,21 @@ task release_keys {
 }
 
 pub fn pass_on(edit game: Game) {
-  if replace(edit @wants_next_cave, false) { game.next_cave() }
+  for request in replace(edit @requests, []) {
+    match request {
+      :next_cave => game.next_cave()
+      :start_hunt => game.start_hunt()
+      :give_up_hunt => game.give_up_hunt()
+    }
+  }
+
+  // They can still be on from the cave before, if its hunt was finished.
+  if game.world.is_hunting() { turn_off_aids() }
   if replace(edit @wants_click, false) { game.click() }
 
-  // A press clicks too, unless that would spoil the echoes that are on their way.
-  if replace(edit @is_new_press, false) and not game.world.ear.is_listening() { game.click() }
+  // In free play a press clicks too, unless that would spoil the echoes that are on their way.
+  may_click = game.world.hunt is none and not game.world.ear.is_listening()
+  if replace(edit @is_new_press, false) and may_click { game.click() }
   if @pressed.take_aim() is some(at) { game.point(at) }
 
   var push = Vec2.zero()

@@ -5,7 +5,9 @@ import widgets/dialog
 import widgets/shortcuts { Command }
 import ./controls { Action }
 import ./ear { listening_ticks }
+import ./hunt { Score }
 import ./report { Recording, Report }
+import ./world { Homecoming }
 
 pub const commands: List<Command<Action>> = [
   Command { id: :click, label: "Click", keys: "space" },
@@ -14,6 +16,7 @@ pub const commands: List<Command<Action>> = [
   Command { id: :slow_motion, label: "Slow motion", keys: "s" },
   Command { id: :show_rock, label: "Show the rock", keys: "r" },
   Command { id: :next_cave, label: "Next cave", keys: "n" },
+  Command { id: :hunt, label: "Hunt", keys: "h" },
   Command { id: :help, label: "Help", keys: "?" },
 ]
 
@@ -22,9 +25,17 @@ pub view Heading(report: Report) {
     <h1>"A Cave Seen by Clicks"</h1>
     <ul class="figures">
       <li>"Cave {report.cave}"</li>
-      <li class="air">{report.clicks.with_noun("click", "clicks")}</li>
-      <li class="wall">{report.arcs.with_noun("arc", "arcs")}</li>
+      if report.hunt is some(hunt) {
+        <li class="air">{hunt.clicks_left.with_noun("click left", "clicks left")}</li>
+      } else {
+        <li class="air">{report.clicks.with_noun("click", "clicks")}</li>
+        <li class="wall">{report.arcs.with_noun("arc", "arcs")}</li>
+      }
       <li class="moth">"{report.moths_caught} of {report.moths} moths"</li>
+      if report.hunt is some(hunt) {
+        <li class="knock">{hunt.knocks.with_noun("knock", "knocks")}</li>
+        <li>{hunt.seconds.with_noun("second", "seconds")}</li>
+      }
     </ul>
   </header>
 }
@@ -42,6 +53,7 @@ pub view Toolbar() {
       <Icon name={icons.flashlight}/>
     </Tool>
     <Tool action={:next_cave}><Icon name={icons.skip_forward}/></Tool>
+    <Tool action={:hunt}><Icon name={icons.crosshair}/></Tool>
     <Tool action={:help}><Icon name={icons.circle_question_mark}/></Tool>
   </nav>
 }
@@ -58,6 +70,19 @@ view Tool(action: Action, children: view(), is_on: Bool? = none) {
     on.click={controls.run(action)}
   >
     children()
+  </button>
+}
+
+// It acts as it's pressed, since a browser sends no click for a finger while another is steering.
+// A click that no pointer made comes from the keyboard.
+pub view ClickButton(clicks_left: Int) {
+  <button
+    class="clicker"
+    class.spent={clicks_left == 0}
+    on.pointerdown={if event.button == 0 { controls.run(:click) }}
+    on.click={if event.click_count == 0 { controls.run(:click) }}
+  >
+    "Click"
   </button>
 }
 
@@ -100,19 +125,68 @@ fn points_of(levels: [F32]) -> Text {
 pub view Caption(report: Report) {
   <section class="caption" role="status">
     if report.homecoming is some(homecoming) {
-      <p>
-        <strong>
-          "Home, with {homecoming.moths.with_noun("moth", "moths")} and {homecoming.percent_charted}% of the walls charted."
-        </strong>
-        " The crystal chamber is sealed. It returned no echo, so the map never showed it."
-      </p>
-      <button class="primary" on.click={controls.run(:next_cave)}>"Fly on"</button>
-    } else if controls.settings.flies_itself {
-      <p>"The swiftlet is feeling its way home. Press anywhere to guide it."</p>
+      if report.hunt?.score is some(score) {
+        <HuntResult score={score} percent_charted={homecoming.percent_charted}/>
+      } else {
+        <Home homecoming={homecoming} has_given_up={report.has_given_up}/>
+      }
+    } else if report.hunt is some(hunt) {
+      if hunt.clicks_left == 0 {
+        <p>"No clicks left. Each new moth gives two more."</p>
+      } else {
+        <p>"Guide it to the moths, and then to the nest. Keep off the rock."</p>
+      }
     } else {
-      <p>"Press where it should fly. Catch moths, and follow the red light to the nest."</p>
+      <p>
+        if report.has_given_up {
+          "The hunt is over, and this flight won't count."
+        } else if controls.settings.flies_itself {
+          "The swiftlet is feeling its way home. Press anywhere to guide it."
+        } else {
+          "Press where it should fly. Catch moths, and follow the red light to the nest."
+        }
+        " "
+        <button class="link" on.click={controls.run(:hunt)}>"Try a hunt"</button>
+      </p>
     }
   </section>
+}
+
+view Home(homecoming: Homecoming, has_given_up: Bool) {
+  <p>
+    <strong>
+      "Home, with {homecoming.moths.with_noun("moth", "moths")} and {homecoming.percent_charted}% of the walls charted."
+    </strong>
+    if has_given_up {
+      " The hunt ended before the nest, so this flight won't count."
+    } else {
+      " The crystal chamber is sealed. It returned no echo, so the map never showed it."
+    }
+  </p>
+  <div class="choices">
+    <button on.click={controls.run(:hunt)}>"Try a hunt"</button>
+    <button class="primary" on.click={controls.run(:next_cave)}>"Fly on"</button>
+  </div>
+}
+
+view HuntResult(score: Score, percent_charted: Int) {
+  <p>
+    <strong>{in_words(score)}</strong>
+    " {percent_charted}% of the walls charted."
+  </p>
+  <div class="choices">
+    <button on.click={controls.run(:hunt)}>"Hunt again"</button>
+    <button class="primary" on.click={controls.run(:next_cave)}>"Fly on"</button>
+  </div>
+}
+
+fn in_words(score: Score) -> Text {
+  [
+    score.moths.with_noun("moth", "moths"),
+    score.clicks.with_noun("click", "clicks"),
+    score.knocks.with_noun("knock", "knocks"),
+    score.seconds.with_noun("second", "seconds"),
+  ].join(", ")
 }
 
 pub view Help() {

@@ -2,15 +2,19 @@
 import ./air
 import ./ear { Ear }
 import ./game { Game }
-import ./world { Homecoming }
+import ./hunt { Score }
+import ./numbering { CaveNumber }
+import ./world { Homecoming, World }
 
 pub data Report {
-  cave: Int,
+  cave: CaveNumber,
   clicks: Int,
   arcs: Int,
   moths_caught: Int,
   moths: Int,
   homecoming: Homecoming?,
+  hunt: Tally?,
+  has_given_up: Bool,
 }
 
 pub fn Report.of(game: Game) -> Report {
@@ -21,6 +25,21 @@ pub fn Report.of(game: Game) -> Report {
     moths_caught: game.world.moths.caught.size,
     moths: game.world.moths.count(),
     homecoming: game.world.homecoming,
+    hunt: tally_of(game.world),
+    has_given_up: game.has_given_up(),
+  }
+}
+
+// How a hunt stands. Its seconds stop at the nest.
+pub data Tally { clicks_left: Int, knocks: Int, seconds: Int, score: Score? }
+
+fn tally_of(world: World) -> Tally? {
+  hunt = try world.hunt
+  Tally {
+    clicks_left: try world.clicks_left(),
+    knocks: hunt.knocks,
+    seconds: hunt.score?.seconds else world.whole_seconds(),
+    score: hunt.score,
   }
 }
 

@@ -1,7 +1,10 @@
 // Opens the page, beside a twin of its game that says where everything ought to be.
 import shading { Vec2 }
-import test_tabs { BrowserTab, css, open_blank_tab, wait }
+import test_tabs { BrowserTab, becomes_true, css, open_blank_tab, wait }
+import ./app { FirstCave }
+import ./carving { Sketch }
 import ./game { Game, Settings }
+import ./test_caves { cell, hall, sketch_of }
 
 const window: Vec2 = shading.vec2(800, 500)
 
@@ -23,6 +26,10 @@ pub fn open_window(width: Int, height: Int) -> BrowserTab {
   tab.set_gpu_drawing(false)
   tab
 }
+
+pub fn figures(tab: BrowserTab) -> List<Text> { tab.texts(css(".figures li")) }
+
+pub fn is_on(tab: BrowserTab, tool: Str) -> Bool { tab.attribute(tool, "aria-pressed") == "true" }
 
 // Lets the same frames pass in the page and its twin, and draws the last of them.
 pub fn play(tab: BrowserTab, edit twin: Game, frames: Int, settings: Settings = Settings {}) {
@@ -63,4 +70,33 @@ fn hue_of(r: Int, g: Int, b: Int) -> Hue {
   }
 
   if b > r + 15 { :blue } else { :gray }
+}
+
+// ## Hunts
+
+// A first cave that's a plain, wide room with no moths. The nest is 40 cells east of the start.
+pub data PlainRoom {}
+
+pub PlainRoom is FirstCave {
+  fn sketch(self) -> Sketch? { Sketch { ..sketch_of([hall]), nest: cell(170, 130) } }
+}
+
+// Presses the picture this many cells east of the window's middle.
+pub fn press_east(tab: BrowserTab, cells: F64) {
+  box = tab.bounding_box(css("canvas"))
+  cell_size = (box.width * box.height / (216 * 135)).sqrt()
+  tab.finger_down(css("canvas"), box.width / 2 + cells * cell_size, box.height / 2)
+  tab.finger_up()
+}
+
+// Begins a hunt in the plain room, makes this many clicks in all, and flies straight home.
+pub fn hunt_in_room(tab: BrowserTab, clicks: Int = 1) {
+  tab.press("h")
+  press_east(tab, 40)
+  for _ in 1..clicks {
+    wait(450ms)
+    tab.press("space")
+  }
+
+  expect becomes_true(15s, () => tab.is_visible("Hunt again"))
 }

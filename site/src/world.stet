@@ -103,7 +103,11 @@ pub fn World.is_hunting(self) -> Bool { @hunt is not none and @score() is none }
 
 // In free play there's no limit.
 pub fn World.clicks_left(self) -> Int? {
-  if @hunt is none { none } else { first_clicks + clicks_per_moth * @moths.ever_caught() - @clicks }
+  if @hunt is none {
+    none
+  } else {
+    first_clicks + clicks_per_moth * @moths.ever_caught() - @clicks
+  }
 }
 
 pub fn World.send_to(edit self, goal: Vec2) { (@goal, @is_guided) = (goal, true) }
@@ -115,7 +119,9 @@ pub fn World.let_go(edit self) {
 }
 
 // The cave goes on as free play. A hunt that has reached the nest stays as it is.
-pub fn World.give_up_hunt(edit self) { if @is_hunting() { @hunt = none } }
+pub fn World.give_up_hunt(edit self) {
+  if @is_hunting() { @hunt = none }
+}
 
 // Clicking before the last echoes are in is allowed, though they're then taken for the new click's.
 pub fn World.ask_for_click(edit self) {

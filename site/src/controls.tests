@@ -1,0 +1,138 @@
+// A hunt, as it's played on the page.
+import test_tabs { BrowserTab, becomes_true, css, role, wait }
+import ./app { FirstCave }
+import ./game { Game, Settings }
+import ./test_pages {
+  PlainRoom, figures, hues_at, hunt_in_room, is_on, look, open_cave, press_east,
+}
+
+with test_tabs
+
+const fresh_hunt: List<Text> = [
+  "Cave 1", "11 clicks left", "0 of 14 moths", "0 knocks", "0 seconds",
+]
+
+test "H and both buttons begin a hunt afresh, and turn off only what would spoil it" {
+  set_time_limit(8m)
+  tab = open_cave()
+  for key in ["r", "m", "s"] { tab.press(key) }
+  expect not tab.is_visible("Click")
+  tab.click("Try a hunt")
+  wait(50ms)
+  expect figures(tab) == fresh_hunt and tab.is_visible("Click") and not tab.is_visible("Try a hunt")
+  expect not is_on(tab, "Let it fly") and not is_on(tab, "Show the rock")
+  expect is_on(tab, "Whole cave") and is_on(tab, "Slow motion")
+
+  tab.press("s")
+  for by_key in [true, false] {
+    wait(1100ms)
+    tab.press("space")
+    wait(50ms)
+    expect figures(tab) == ["Cave 1", "10 clicks left", "0 of 14 moths", "0 knocks", "1 second"]
+    if by_key { tab.press("h") } else { tab.click("Hunt") }
+    wait(50ms)
+    expect figures(tab) == fresh_hunt
+  }
+}
+
+test "in a hunt, only Space and the Click button click, even while a finger steers" {
+  set_time_limit(8m)
+  tab = open_cave()
+  tab.set_frame_rate(20)
+  tab.press("h")
+  wait(1500ms)
+  tab.finger_down(css("canvas"), 420.0, 250.0)
+  wait(1500ms)
+  expect figures(tab)[1] == "11 clicks left"
+
+  // A long press is one click.
+  tab.finger_down("Click", 30.0, 30.0, finger: 2)
+  wait(500ms)
+  expect figures(tab)[1] == "10 clicks left"
+  tab.finger_up(finger: 2)
+  tab.finger_up()
+  tab.point_at("Click", 30.0, 30.0)
+  tab.pointer_down()
+  wait(500ms)
+  tab.pointer_up()
+  wait(100ms)
+  expect figures(tab)[1] == "9 clicks left"
+
+  // The second of these is too soon.
+  for _ in 0..2 {
+    tab.press_in("Click", "enter")
+    wait(100ms)
+    expect figures(tab)[1] == "8 clicks left"
+  }
+
+  for _ in 0..9 {
+    wait(400ms)
+    tab.press("space")
+  }
+
+  wait(100ms)
+  expect figures(tab)[1] == "0 clicks left" and tab.has_text(role(:status), "No clicks left")
+}
+
+test "showing the rock ends a hunt, even if it's hidden again before the next frame" {
+  set_time_limit(8m)
+  key = each("r", "f")
+  tab = open_cave()
+  tab.set_frame_rate(20)
+  tab.press("h")
+  wait(2s)
+  for _ in 0..2 { tab.press(key) }
+  wait(100ms)
+
+  var twin = Game(1)
+  twin.start_hunt()
+  for _ in 0..40 { twin.advance(0.05, Settings { flies_itself: false }) }
+  expect figures(tab) == ["Cave 1", "1 click", "{twin.world.chart.arcs.size} arcs", "0 of 14 moths"]
+  expect tab.has_text(role(:status), "won't count") and not tab.is_visible("Click")
+
+  tab.press("n")
+  wait(100ms)
+  expect figures(tab)[..2] == ["Cave 2", "1 click"]
+    and not tab.has_text(role(:status), "won't count")
+}
+
+test "keys that come between two frames act in the order that they were pressed" {
+  set_time_limit(8m)
+  tab = open_cave()
+  for key in ["r", "h", "n"] { tab.press(key) }
+  wait(50ms)
+  expect figures(tab)[..2] == ["Cave 2", "11 clicks left"]
+
+  for key in ["n", "r"] { tab.press(key) }
+  wait(50ms)
+  expect figures(tab)[..2] == ["Cave 3", "1 click"] and is_on(tab, "Show the rock")
+  expect tab.has_text(role(:status), "won't count")
+}
+
+test "at the nest, the page shows the result, and Fly on begins a hunt in the next cave"
+    with FirstCave = PlainRoom {} {
+  set_time_limit(8m)
+  tab = open_cave()
+  tab.set_frame_rate(20)
+  hunt_in_room(tab, clicks: 3)
+  tab.press("r")
+  wait(2s)
+  expect tab.texts(css("strong")) == ["0 moths, 3 clicks, 0 knocks, 2 seconds"]
+  expect tab.has_text(role(:status), "0% of the walls charted")
+  expect figures(tab) == ["Cave 1", "9 clicks left", "0 of 0 moths", "0 knocks", "2 seconds"]
+
+  tab.click("Fly on")
+  wait(100ms)
+  expect figures(tab)[..2] == ["Cave 2", "11 clicks left"] and not is_on(tab, "Show the rock")
+}
+
+test "a bird that flies on by itself from a finished hunt waits in a new one"
+    with FirstCave = PlainRoom {} {
+  set_time_limit(8m)
+  tab = open_cave()
+  tab.set_frame_rate(15)
+  hunt_in_room(tab)
+  tab.press("f")
+  wait(13500ms)
+  expect figures(tab)[..2] == ["Cave 2", "11 clicks left"] and not is_on(tab, "Let it fly")
+}
