@@ -1,12 +1,15 @@
 // A hunt, as it's played on the page.
+import shading { vec2 }
 import test_tabs { BrowserTab, becomes_true, css, role, wait }
 import ./app { FirstCave }
 import ./game { Game, Settings }
 import ./test_pages {
-  PlainRoom, figures, hues_at, hunt_in_room, is_on, look, open_cave, press_east,
+  PlainRoom, figures, hues_at, hunt_in_room, is_on, look, open_cave, play, press_east,
 }
 
 with test_tabs
+
+const guided = Settings { flies_itself: false }
 
 const fresh_hunt: List<Text> = [
   "Cave 1", "11 clicks left", "0 of 14 moths", "0 knocks", "0 seconds",
@@ -74,6 +77,27 @@ test "in a hunt, only Space and the Click button click, even while a finger stee
   expect figures(tab)[1] == "0 clicks left" and tab.has_text(role(:status), "No clicks left")
 }
 
+test "a knock turns the bird red until it wears off, and is counted" {
+  set_time_limit(8m)
+  tab = open_cave()
+  var twin = Game(1)
+  twin.start_hunt()
+  twin.point(vec2(0.5 + 100.0 / 216.0, 0.5))
+  tab.press("h")
+  press_east(tab, 100)
+  play(tab, edit twin, 150, settings: guided)
+  expect figures(tab)[3] == "0 knocks" and hues_at(tab, twin, twin.world.bird.place)[0] == :white
+
+  play(tab, edit twin, 25, settings: guided)
+  expect figures(tab) == ["Cave 1", "11 clicks left", "0 of 14 moths", "1 knock", "2 seconds"]
+  expect hues_at(tab, twin, twin.world.bird.place)[0] == :red
+
+  press_east(tab, -10)
+  twin.point(vec2(0.5 - 10.0 / 216.0, 0.5))
+  play(tab, edit twin, 130, settings: guided)
+  expect figures(tab)[3] == "1 knock" and hues_at(tab, twin, twin.world.bird.place)[0] == :white
+}
+
 test "showing the rock ends a hunt, even if it's hidden again before the next frame" {
   set_time_limit(8m)
   key = each("r", "f")
@@ -86,7 +110,7 @@ test "showing the rock ends a hunt, even if it's hidden again before the next fr
 
   var twin = Game(1)
   twin.start_hunt()
-  for _ in 0..40 { twin.advance(0.05, Settings { flies_itself: false }) }
+  for _ in 0..40 { twin.advance(0.05, guided) }
   expect figures(tab) == ["Cave 1", "1 click", "{twin.world.chart.arcs.size} arcs", "0 of 14 moths"]
   expect tab.has_text(role(:status), "won't count") and not tab.is_visible("Click")
 

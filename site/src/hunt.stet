@@ -26,6 +26,12 @@ pub fn Hunt.touch_rock(edit self, step: Int) -> Bool {
   true
 }
 
+// It's 1.0 at a knock, and has worn off to 0.0 by the time that there can be another.
+pub fn Hunt.soreness(self, step: Int) -> F32 {
+  last = @last_knock else return 0
+  max(1 - F32(step - last) / steps_of_grace, 0)
+}
+
 pub fn Hunt.finish(edit self, moths: Size, clicks: Size, seconds: Size) {
   @score = Score { moths, clicks, knocks: @knocks, seconds }
 }

@@ -110,6 +110,8 @@ pub fn World.clicks_left(self) -> Int? {
   }
 }
 
+pub fn World.soreness(self) -> F32 { @hunt?.soreness(@steps) else 0 }
+
 pub fn World.send_to(edit self, goal: Vec2) { (@goal, @is_guided) = (goal, true) }
 
 // Leaves the bird to find its own way.

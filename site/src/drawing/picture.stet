@@ -29,7 +29,7 @@ pub fn draw(canvas: HTMLCanvasElement, game: Game, uncovered: F32) {
     nest.draw(edit pass, world, stage, uncovered)
     moth_lights.draw(edit pass, world.moths, game.lamp > 0.5 or world.daylight() > 300, stage)
     goal.draw(edit pass, world, stage)
-    swiftlet.draw(edit pass, world.bird, stage)
+    swiftlet.draw(edit pass, world.bird, world.soreness(), stage)
   })
 
   haze = glow.blur(edit frame, scene)

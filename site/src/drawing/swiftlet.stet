@@ -8,17 +8,20 @@ import ./stage { Stage }
 // Half of its wingspan, in cells.
 const reach: F32 = 5.6
 
-pub fn draw(edit pass: g.RenderPass, swiftlet: Bird, stage: Stage) {
+const sore_red = rgb(2.4, 0.05, 0.07)
+
+// `soreness` is 1.0 at a knock, and fades to 0.0.
+pub fn draw(edit pass: g.RenderPass, swiftlet: Bird, soreness: F32, stage: Stage) {
   pass.draw_quads(
     gpu.Buffer.of([swiftlet]),
     :premultiplied,
     bird => Quad.square(bird.place, reach * 2.5),
-    (pixel, bird) => color_at(bird, pixel.position_2d(), stage.pixel_size),
+    (pixel, bird) => color_at(bird, soreness, pixel.position_2d(), stage.pixel_size),
   )
 }
 
 // The color is premultiplied, so that the glow around the bird adds to what's behind it.
-fn color_at(bird: Bird, place: Vec2, pixel_size: F32) -> Rgba {
+fn color_at(bird: Bird, soreness: F32, place: Vec2, pixel_size: F32) -> Rgba {
   offset = (place - bird.place) / reach
 
   // x runs toward the beak, and y out along either wing.
@@ -28,12 +31,22 @@ fn color_at(bird: Bird, place: Vec2, pixel_size: F32) -> Rgba {
   cover = smoothstep(edge, -edge, min(body, wing))
   feathers = rgb(0.62, 0.5, 0.44).mix(rgb(1.5, 1.35, 1.15), smoothstep(0.0, -0.05, wing))
   plumage = feathers.mix(rgb(1.9, 1.75, 1.55), smoothstep(0.02, -0.04, body))
+    .mix(sore_red, smoothstep(0, 0.7, soreness))
 
   // A dark outline keeps it distinct from the ripple that it has just made.
   shadow = smoothstep(0.16, 0.0, min(body, wing)) * 0.8
   halo =
     rgb(0.02, 0.02, 0.025) * (exp(-offset.length() * 1.6) * smoothstep(2.5, 1.5, offset.length()))
-  (halo * (1 - shadow)).mix(plumage, cover).with_alpha(max(cover, shadow))
+  glow = halo + sore_red * starburst(at, soreness)
+  (glow * (1 - shadow)).mix(plumage, cover).with_alpha(max(cover, shadow))
+}
+
+// A knock sends out a ring of spikes, so that it doesn't show by color alone.
+fn starburst(at: Vec2, soreness: F32) -> F32 {
+  if soreness == 0 { return 0 }
+  radius = 2 - soreness.powi(4) * 0.9
+  spikes = (at.y.atan2(at.x) * 5).cos().powi(8)
+  spikes * smoothstep(0.35, 0.1, (at.length() - radius).abs()) * soreness * soreness
 }
 
 // Each of these is roughly the distance to a part's outline, and is negative inside it.
