@@ -1,4 +1,5 @@
 // A hunt is a flight on which clicks are scarce and rock hurts. Its times are in the world's steps.
+import json { Json }
 import ./world { steps_per_second }
 
 pub const first_clicks = 12
@@ -9,6 +10,23 @@ const steps_of_grace = 2 * steps_per_second
 
 // The result of a hunt that reached the nest.
 pub data Score { moths: Size, clicks: Size, knocks: Size, seconds: Size }
+
+pub Score is Json
+
+pub fn Score.beats(self, other: Score) -> Bool {
+  // More moths is better. Ties go to fewer clicks, then fewer knocks, then fewer seconds.
+  claim if @moths != other.moths {
+    result == (@moths > other.moths)
+  } else if @clicks != other.clicks {
+    result == (@clicks < other.clicks)
+  } else if @knocks != other.knocks {
+    result == (@knocks < other.knocks)
+  } else {
+    result == (@seconds < other.seconds)
+  }
+
+  (other.moths, @clicks, @knocks, @seconds) < (@moths, other.clicks, other.knocks, other.seconds)
+}
 
 pub type Hunt {
   pub readonly knocks: Size = 0,
