@@ -43,6 +43,7 @@ figcaption .air { margin-right: auto; }
 .caption { grid-area: caption; align-self: end; justify-self: end; margin-left: 1.5rem; display: flex; align-items: center; gap: 1.2rem; text-align: right; text-shadow: 0 0 0.5rem #04060d; }
 .caption p { margin: 0; }
 .caption strong { display: block; font: 1.25rem/1.4 var(--font-heading); color: #f2e9da; }
+.caption em { font-style: normal; font-weight: 600; color: #f7bb62; }
 .caption button { flex: none; text-shadow: none; }
 .caption .link { position: relative; white-space: nowrap; }
 .caption .link::after { content: ""; position: absolute; inset: -0.6rem -0.3rem; }

@@ -10,6 +10,7 @@ import ./drawing/picture
 import ./game { Game }
 import ./hud
 import ./report { Recording, Report }
+import ./saved
 
 // A test can give the page a first cave of its own, to see what's drawn of it.
 pub port FirstCave {
@@ -46,7 +47,7 @@ task find_gpu {
 task play {
   run while @screen is some(canvas)
 
-  var game = Game(1, sketch: FirstCave.sketch()), last_frame = await Window.next_frame()
+  var game = Game(saved.last_cave(), sketch: FirstCave.sketch()), last_frame = await Window.next_frame()
   loop {
     now = await Window.next_frame()
     seconds = F32(now - replace(edit last_frame, now)) / 1000
@@ -55,8 +56,10 @@ task play {
     graphics.resize_to_display(canvas, most_pixels: 2_600_000)
     game.resize(F32(max(canvas.width, 1)) / F32(max(canvas.height, 1)))
     if not controls.shows_help {
+      visit = game.visit
       controls.pass_on(edit game)
-      game.advance(seconds, controls.settings)
+      if game.advance(seconds, controls.settings) is some(entry) { saved.write_down(entry) }
+      if game.visit != visit { saved.note_cave(game.number) }
     }
 
     picture.draw(canvas, game, hud.share_above_trace())

@@ -2,6 +2,7 @@
 import shading { Camera2d, Vec2, saturate }
 import ./camera { Camera }
 import ./carving { Layout, Sketch }
+import ./logbook { Entry }
 import ./numbering { CaveNumber }
 import ./world { World, step_seconds }
 
@@ -18,10 +19,11 @@ pub data Settings {
   is_slow: Bool = false,
 }
 
-// `lamp` goes to 1.0 while the rock is shown. `unspent` is the time that
-// the world has yet to be stepped through.
+// `visit` counts the caves that have been begun, even if they're the same one. `lamp` goes to 1.0
+// while the rock is shown. `unspent` is the time that the world has yet to be stepped through.
 pub type Game {
   pub readonly number: CaveNumber,
+  pub readonly visit: Int = 1,
   pub readonly world: World,
   pub readonly lamp: F32 = 0,
   began_as_hunt: Bool = false,
@@ -74,6 +76,7 @@ fn Game.begin(edit self, number: CaveNumber, take layout: Layout, is_hunt: Bool)
   world = World(layout, is_hunt: is_hunt)
   self = Game {
     number,
+    visit: @visit + 1,
     camera: Camera(world.bird.place),
     world,
     began_as_hunt: is_hunt,
@@ -85,7 +88,9 @@ pub fn Game.give_up_hunt(edit self) { @world.give_up_hunt() }
 
 pub fn Game.has_given_up(self) -> Bool { @began_as_hunt and @world.hunt is none }
 
-pub fn Game.advance(edit self, frame_seconds: F32, settings: Settings) {
+// If a hunt reaches the nest in this frame, this returns its entry for the logbook.
+pub fn Game.advance(edit self, frame_seconds: F32, settings: Settings) -> ignorable Entry? {
+  was_hunting = @world.is_hunting()
   seconds = min(frame_seconds, longest_frame)
   if settings.shows_rock { @give_up_hunt() }
   if settings.flies_itself { @world.let_go() } else { @world.send_to(@world.goal) }
@@ -97,7 +102,10 @@ pub fn Game.advance(edit self, frame_seconds: F32, settings: Settings) {
 
   @camera.follow(@world.bird.place, settings.shows_whole_cave or @world.daylight() > 150, seconds)
   @lamp = saturate(@lamp + (if settings.shows_rock { seconds } else { -seconds }) * 3)
+  if was_hunting and @world.score() is some(score) { return Entry { cave: @number, score } }
   if settings.flies_itself and @world.homecoming is some(homecoming) {
     if @world.time() > homecoming.time + resting_seconds { @next_cave() }
   }
+
+  none
 }

@@ -110,6 +110,16 @@ test "a result has the moths that were carried home, and every click and knock o
   expect world.score() == Score { moths: world.moths.caught.size, clicks: 3, knocks: 1, seconds }
 }
 
+test "a hunt gives the logbook one entry, in the frame in which it reaches the nest" {
+  var game = hunt_in_hall(), entries = List<Entry>()
+  for _ in 0..80 {
+    if game.advance(0.05, guided) is some(entry) { entries.push(entry) }
+    expect entries.is_empty() == (game.world.homecoming is none)
+  }
+
+  expect entries == [Entry { cave: 1, score: Score { moths: 0, clicks: 1, knocks: 0, seconds: 2 } }]
+}
+
 const aided = [Settings {}, Settings { ..guided, shows_rock: true }]
 
 test "letting it fly or showing the rock, even for a frame, ends a hunt for good" {

@@ -6,7 +6,9 @@ import widgets/shortcuts { Command }
 import ./controls { Action }
 import ./ear { listening_ticks }
 import ./hunt { Score }
+import ./numbering { CaveNumber }
 import ./report { Recording, Report }
+import ./saved
 import ./world { Homecoming }
 
 pub const commands: List<Command<Action>> = [
@@ -126,7 +128,7 @@ pub view Caption(report: Report) {
   <section class="caption" role="status">
     if report.homecoming is some(homecoming) {
       if report.hunt?.score is some(score) {
-        <HuntResult score={score} percent_charted={homecoming.percent_charted}/>
+        <HuntResult cave={report.cave} score={score} percent_charted={homecoming.percent_charted}/>
       } else {
         <Home homecoming={homecoming} has_given_up={report.has_given_up}/>
       }
@@ -169,10 +171,15 @@ view Home(homecoming: Homecoming, has_given_up: Bool) {
   </div>
 }
 
-view HuntResult(score: Score, percent_charted: Int) {
+view HuntResult(cave: CaveNumber, score: Score, percent_charted: Int) {
   <p>
     <strong>{in_words(score)}</strong>
-    " {percent_charted}% of the walls charted."
+    " {percent_charted}% of the walls charted. "
+    if saved.was_new_best {
+      <em>"New best"</em>
+    } else if saved.book.best(cave) is some(best) {
+      "Best: {in_words(best)}"
+    }
   </p>
   <div class="choices">
     <button on.click={controls.run(:hunt)}>"Hunt again"</button>
