@@ -53,7 +53,7 @@ figcaption .air { margin-right: auto; }
 .clicker:active { background: #17394a; }
 .clicker.spent { color: #6b7690; }
 
-/* The help's heading and button stay in view. In a tiny window, they and the gaps shrink to fit. */
+/* A dialog's heading and buttons stay in view. In a tiny window, they and the gaps shrink to fit. */
 dialog {
   --space: min(0.75rem, 3vmin);
   display: flex;
@@ -67,8 +67,23 @@ dialog {
 }
 dialog > * { flex: none; margin: 0; }
 .instructions { flex: 0 1 auto; overflow-y: auto; margin-inline: calc(-1 * var(--space)); padding-inline: var(--space); border-radius: 0.25rem; }
-.instructions:focus-visible { outline: 1px solid #4a5b82; }
+:is(.instructions, .bests):focus-visible { outline: 1px solid #4a5b82; }
 dialog p { color: #cdd6e6; }
+
+.logbook .bests { flex: 0 1 auto; min-height: 0; max-height: 26rem; padding: 0; }
+.bests tr { --row-background: #0c1324; }
+.bests tbody tr:hover { --row-background: #182341; }
+.bests :is(th, td) { padding-inline: 0 0.3rem; }
+.bests th { font-size: min(0.85rem, 3.4vw); background: #0c1324; }
+.bests .row-link { color: #f7bb62; text-decoration: underline; }
+
+/* The table sets its widths inline, and they'd be too wide for a phone. */
+.bests table { width: 100% !important; min-width: 0 !important; }
+.bests :is(col, th) { width: 20% !important; }
+.logbook .trouble { margin: 0; font-size: 0.85rem; color: #ff8a7a; }
+.logbook > footer { display: flex; flex-wrap: nowrap; align-items: start; gap: 0.5rem; }
+.logbook form { flex: 1; display: grid; grid-template-columns: minmax(0, 1fr) auto; gap: 0.25rem 0.5rem; }
+.logbook form .trouble { grid-column: 1 / -1; }
 
 @media (max-width: 10rem), (max-height: 10rem) {
   dialog { width: 27rem; }

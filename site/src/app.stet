@@ -9,6 +9,7 @@ import ./controls
 import ./drawing/picture
 import ./game { Game }
 import ./hud
+import ./logbook_dialog { LogbookDialog }
 import ./report { Recording, Report }
 import ./saved
 
@@ -47,7 +48,8 @@ task find_gpu {
 task play {
   run while @screen is some(canvas)
 
-  var game = Game(saved.last_cave(), sketch: FirstCave.sketch()), last_frame = await Window.next_frame()
+  var game = Game(saved.resume(), sketch: FirstCave.sketch())
+  var last_frame = await Window.next_frame()
   loop {
     now = await Window.next_frame()
     seconds = F32(now - replace(edit last_frame, now)) / 1000
@@ -55,7 +57,7 @@ task play {
 
     graphics.resize_to_display(canvas, most_pixels: 2_600_000)
     game.resize(F32(max(canvas.width, 1)) / F32(max(canvas.height, 1)))
-    if not controls.shows_help {
+    if controls.panel is none {
       visit = game.visit
       controls.pass_on(edit game)
       if game.advance(seconds, controls.settings) is some(entry) { saved.write_down(entry) }
@@ -72,7 +74,7 @@ view Page() {
 
   fn key_down(event: KeyEvent) {
     if not controls.is_for_the_game(event) {
-      // Space or Enter would press the button that opened the help.
+      // Space or Enter would press the button that opened the help or the logbook.
       event.prevent_default()
       return
     }
@@ -103,7 +105,8 @@ view Page() {
       <hud.Caption report={progress}/>
       if progress.hunt is some(hunt) { <hud.ClickButton clicks_left={hunt.clicks_left}/> }
     }
-    if controls.shows_help { <hud.Help/> }
+    if controls.panel == :help { <hud.Help/> }
+    if controls.panel == :logbook { <LogbookDialog/> }
     <tooltips.Tooltips/>
   </main>
 }

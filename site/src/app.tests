@@ -84,7 +84,10 @@ test "holding any key does just what one press does, except that Space keeps cli
     expect figures(held)[0] == figures(tapped)[0]
     expect held.is_visible("Click") == tapped.is_visible("Click")
     expect held.is_visible("Seeing by clicks") == tapped.is_visible("Seeing by clicks")
-    if command.id is not (:hunt | :help) {
+    expect held.is_visible("Your best hunts") == tapped.is_visible("Your best hunts")
+    if command.id is :logbook | :help {
+      for tab in [tapped, held] { tab.click("Close") }
+    } else {
       expect is_on(held, command.label) == is_on(tapped, command.label)
     }
   }

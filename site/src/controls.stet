@@ -2,6 +2,7 @@
 // passes it on to the game.
 import shading { Vec2, vec2 }
 import ./game { Game, Settings }
+import ./numbering { CaveNumber }
 import ./pointers { Pointers }
 
 pub type Action =
@@ -12,18 +13,22 @@ pub type Action =
   | slow_motion
   | next_cave
   | hunt
+  | logbook
   | help
 
+// The cave waits while one of these is open.
+pub type Panel = help | logbook
+
 // Several can come between two frames, and then their order matters.
-type Request = next_cave | start_hunt | give_up_hunt
+type Request = next_cave | go_to(CaveNumber) | start_hunt | give_up_hunt
 
 pub var settings = Settings {}
-pub var shows_help = false
+pub var panel: Panel? = none
 
 var pressed = Pointers()
 var is_new_press = false
 var held_keys = Set<Text>()
-var has_new_key_since_help = true
+var has_new_key_since_panel = true
 var wants_click = false
 var requests: List<Request> = []
 
@@ -45,25 +50,33 @@ pub fn run(action: Action) {
       turn_off_aids()
       @requests.push(:start_hunt)
     }
-    :help => toggle_help()
+    :logbook => show(:logbook)
+    :help => show(:help)
   }
 }
+
+pub fn go_to(number: CaveNumber) {
+  @requests.push(:go_to(number))
+  close_panel()
+}
+
+pub fn close_panel() { show(none) }
 
 fn turn_off_aids() {
   (@settings.flies_itself, @settings.shows_rock) = (false, false)
 }
 
 // Whatever is being held down stops guiding the bird, until it's pressed again.
-fn toggle_help() {
-  @shows_help = not @shows_help
-  (@pressed, @held_keys, @has_new_key_since_help) = (Pointers(), Set(), false)
+fn show(next: Panel?) {
+  @panel = next
+  (@pressed, @held_keys, @has_new_key_since_panel) = (Pointers(), Set(), false)
 }
 
-// The help's dialog keeps its keys to itself, but one that's still down when it closes repeats
+// A panel's dialog keeps its keys to itself, but one that's still down when it closes repeats
 // here.
 pub fn is_for_the_game(event: KeyEvent) -> Bool {
-  if not event.repeat { @has_new_key_since_help = true }
-  @has_new_key_since_help
+  if not event.repeat { @has_new_key_since_panel = true }
+  @has_new_key_since_panel
 }
 
 pub fn press(event: PointerEvent) {
@@ -110,6 +123,7 @@ pub fn pass_on(edit game: Game) {
   for request in replace(edit @requests, []) {
     match request {
       :next_cave => game.next_cave()
+      :go_to(number) => game.go_to(number)
       :start_hunt => game.start_hunt()
       :give_up_hunt => game.give_up_hunt()
     }

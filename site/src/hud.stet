@@ -19,6 +19,7 @@ pub const commands: List<Command<Action>> = [
   Command { id: :show_rock, label: "Show the rock", keys: "r" },
   Command { id: :next_cave, label: "Next cave", keys: "n" },
   Command { id: :hunt, label: "Hunt", keys: "h" },
+  Command { id: :logbook, label: "Logbook", keys: "l" },
   Command { id: :help, label: "Help", keys: "?" },
 ]
 
@@ -56,6 +57,7 @@ pub view Toolbar() {
     </Tool>
     <Tool action={:next_cave}><Icon name={icons.skip_forward}/></Tool>
     <Tool action={:hunt}><Icon name={icons.crosshair}/></Tool>
+    <Tool action={:logbook}><Icon name={icons.book_open}/></Tool>
     <Tool action={:help}><Icon name={icons.circle_question_mark}/></Tool>
   </nav>
 }
@@ -197,7 +199,7 @@ fn in_words(score: Score) -> Text {
 }
 
 pub view Help() {
-  <dialog.Dialog aria-label="How to play" on.close={controls.run(:help)}>
+  <dialog.Dialog aria-label="How to play" on.close={controls.close_panel()}>
     <h2>"Seeing by clicks"</h2>
     // Only this part scrolls. It starts with the focus, so that the keys can scroll it.
     <div class="instructions" role="region" aria-label="Instructions" tabindex="0" autofocus>
@@ -220,6 +222,6 @@ pub view Help() {
       </p>
       <shortcuts.Sheet commands={commands}/>
     </div>
-    <footer><button class="primary" on.click={controls.run(:help)}>"Close"</button></footer>
+    <footer><button class="primary" on.click={controls.close_panel()}>"Close"</button></footer>
   </dialog.Dialog>
 }

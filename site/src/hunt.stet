@@ -1,4 +1,5 @@
 // A hunt is a flight on which clicks are scarce and rock hurts. Its times are in the world's steps.
+import fields
 import json { Json }
 import ./world { steps_per_second }
 
@@ -12,6 +13,7 @@ const steps_of_grace = 2 * steps_per_second
 pub data Score { moths: Size, clicks: Size, knocks: Size, seconds: Size }
 
 pub Score is Json
+pub Score is fields.Fields
 
 pub fn Score.beats(self, other: Score) -> Bool {
   // More moths is better. Ties go to fewer clicks, then fewer knocks, then fewer seconds.

@@ -1,4 +1,5 @@
 // Each cave's best, worked out from the hunts that have been written down.
+import fields
 import json { Json }
 import ./hunt { Score }
 import ./numbering { CaveNumber }
@@ -7,6 +8,7 @@ import ./numbering { CaveNumber }
 pub data Entry { cave: CaveNumber, score: Score }
 
 pub Entry is Json
+pub Entry is fields.Fields
 
 pub type Logbook { bests: Map<CaveNumber, Score> }
 

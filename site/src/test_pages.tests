@@ -1,4 +1,5 @@
 // Opens the page, beside a twin of its game that says where everything ought to be.
+import json
 import shading { Vec2 }
 import test_tabs { BrowserTab, becomes_true, css, open_blank_tab, wait }
 import ./app { FirstCave }
@@ -25,6 +26,12 @@ pub fn open_window(width: Int, height: Int) -> BrowserTab {
   tab.visit("/")
   tab.set_gpu_drawing(false)
   tab
+}
+
+pub fn reload(tab: BrowserTab) {
+  tab.reload()
+  tab.set_gpu_drawing(false)
+  wait(200ms)
 }
 
 pub fn figures(tab: BrowserTab) -> List<Text> { tab.texts(css(".figures li")) }
@@ -99,4 +106,23 @@ pub fn hunt_in_room(tab: BrowserTab, clicks: Int = 1) {
   }
 
   expect becomes_true(15s, () => tab.is_visible("Hunt again"))
+}
+
+// Saves a result as another tab would. It's written out, so that a change of format is noticed.
+pub fn save_best(tab: BrowserTab, cave: Int, moths: Int, clicks: Int, knocks: Int, seconds: Int) {
+  entry = json.fill(
+    `{"cave": ?, "score": {"moths": ?, "clicks": ?, "knocks": ?, "seconds": ?}}`,
+    cave, moths, clicks, knocks, seconds,
+  )
+  tab.store_file("bests/{cave}-{moths}-{clicks}-{knocks}-{seconds}", entry.bytes)
+}
+
+// What the logbook shows: each cave's row, and then anything that has gone wrong.
+pub fn read_logbook(tab: BrowserTab) -> List<Text> {
+  tab.press("l")
+  wait(200ms)
+  lines = tab.texts(css(".bests tr:has(.row-link)")) + tab.texts(css(".trouble"))
+  expect tab.is_visible("No hunt has reached a nest yet.") == (tab.count(css(".row-link")) == 0)
+  tab.click("Close")
+  lines
 }

@@ -30,7 +30,8 @@ fn color_at(bird: Bird, soreness: F32, place: Vec2, pixel_size: F32) -> Rgba {
   edge = pixel_size / reach
   cover = smoothstep(edge, -edge, min(body, wing))
   feathers = rgb(0.62, 0.5, 0.44).mix(rgb(1.5, 1.35, 1.15), smoothstep(0.0, -0.05, wing))
-  plumage = feathers.mix(rgb(1.9, 1.75, 1.55), smoothstep(0.02, -0.04, body))
+  plumage = feathers
+    .mix(rgb(1.9, 1.75, 1.55), smoothstep(0.02, -0.04, body))
     .mix(sore_red, smoothstep(0, 0.7, soreness))
 
   // A dark outline keeps it distinct from the ripple that it has just made.
