@@ -11,8 +11,8 @@ main {
   position: fixed;
   inset: 0;
   display: grid;
-  grid-template: "heading heading tools tools" auto ". . . ." 1fr "trace caption caption click" auto / 17rem 1fr auto auto;
-  row-gap: 0.75rem;
+  grid-template: "heading heading tools" auto ". . ." 1fr "trace caption caption" auto / 17rem 1fr auto;
+  gap: 0.75rem 2rem;
   padding: 1.1rem 1.4rem;
   color: #b4bfd4;
 }
@@ -40,16 +40,20 @@ figure :is(line, polyline) { fill: none; stroke: currentColor; stroke-width: 1.3
 figcaption { display: flex; gap: 0.8rem; margin-top: 0.25rem; font-size: 0.75rem; }
 figcaption .air { margin-right: auto; }
 
-.caption { grid-area: caption; align-self: end; justify-self: end; margin-left: 1.5rem; display: flex; align-items: center; gap: 1.2rem; text-align: right; text-shadow: 0 0 0.5rem #04060d; }
+.caption { grid-area: caption; align-self: end; justify-self: end; display: flex; align-items: center; gap: 1.2rem; text-align: right; text-shadow: 0 0 0.5rem #04060d; }
 .caption p { margin: 0; }
 .caption strong { display: block; font: 1.25rem/1.4 var(--font-heading); color: #f2e9da; }
 .caption em { font-style: normal; font-weight: 600; color: #f7bb62; }
 .caption button { flex: none; text-shadow: none; }
 .caption .link { position: relative; white-space: nowrap; }
-.caption .link::after { content: ""; position: absolute; inset: -0.6rem -0.3rem; }
+.caption .link::after { content: ""; position: absolute; inset: -1rem -0.3rem 0; }
+main:not(:has(figure)) .caption { grid-column: 1 / -1; }
 .choices { flex: none; display: flex; gap: 0.5rem; }
 
-.clicker { grid-area: click; position: relative; align-self: end; width: 4.25rem; height: 4.25rem; margin-left: 0.75rem; padding: 0; border: 1px solid; border-radius: 50%; color: #62d3e8; background: #0a1222e6; touch-action: none; user-select: none; }
+/* The Click button has the corner, and whatever shares that makes room for it. */
+main:has(.clicker) figure { margin-right: var(--beside-trace, 0); }
+main:has(.clicker) .caption { margin-right: var(--beside-caption, 5.25rem); }
+.clicker { grid-area: caption; position: relative; place-self: end; width: 4.25rem; height: 4.25rem; padding: 0; border: 1px solid; border-radius: 50%; color: #62d3e8; background: #0a1222e6; touch-action: none; user-select: none; }
 .clicker:active { background: #17394a; }
 .clicker.spent { color: #6b7690; }
 
@@ -92,15 +96,23 @@ dialog p { color: #cdd6e6; }
 }
 
 @media (max-width: 44rem) {
-  main { grid-template: "heading heading" auto ". ." 1fr "caption caption" auto "trace click" auto "tools tools" auto / 1fr auto; padding: 0.9rem; }
-  nav { justify-content: space-between; }
+  main { grid-template: "heading" auto "." 1fr "caption" auto "trace" auto "tools" auto / minmax(0, 1fr); padding: 0.9rem; }
+  main { --beside-trace: 5rem; --beside-caption: 0; }
+  nav { justify-content: space-between; gap: 0; }
+  nav button { flex: 0 1 auto; min-width: 0; }
+  .clicker { grid-area: trace; }
   figure svg { height: 2.2rem; }
-  .caption { justify-self: center; margin-left: 0; flex-direction: column; gap: 0.5rem; font-size: min(1em, 4.1vw); text-align: center; }
+  .caption { justify-self: center; flex-direction: column; gap: min(0.5rem, 0.8vh) 0.5rem; font-size: min(1em, 4.1vw); text-align: center; }
+  .caption strong { font-size: min(1.25rem, 4.4vw); }
 }
 
 /* A phone on its side has no height to stack them in, so they go back to the corners. */
 @media (min-width: 32rem) and (max-width: 44rem) and (orientation: landscape) {
-  main { grid-template: "heading heading tools tools" auto ". . . ." 1fr "trace caption caption click" auto / 13rem 1fr auto auto; }
-  .caption { justify-self: end; margin-left: 1rem; flex-direction: row; font-size: 0.85rem; text-align: right; }
+  main { grid-template: "heading heading tools" auto ". . ." 1fr "trace caption caption" auto / 13rem 1fr auto; column-gap: 1rem; }
+  main { --beside-trace: 0; --beside-caption: 5rem; }
+  h1 { font-size: 1.05rem; }
+  nav button { width: 2.25rem; }
+  .clicker { grid-area: caption; }
+  .caption { justify-self: end; flex-direction: row; font-size: 0.85rem; text-align: right; }
   .caption strong { font-size: 1rem; }
 }

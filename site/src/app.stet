@@ -101,9 +101,12 @@ view Page() {
     } else if @progress is some(progress) {
       <hud.Heading report={progress}/>
       <hud.Toolbar/>
-      <hud.Trace recording={@recording}/>
+      // A hunt's result needs their room, or on a phone it would lie across the bird.
+      if progress.hunt?.score is none {
+        <hud.Trace recording={@recording}/>
+        if progress.hunt is some(hunt) { <hud.ClickButton clicks_left={hunt.clicks_left}/> }
+      }
       <hud.Caption report={progress}/>
-      if progress.hunt is some(hunt) { <hud.ClickButton clicks_left={hunt.clicks_left}/> }
     }
     if controls.panel == :help { <hud.Help/> }
     if controls.panel == :logbook { <LogbookDialog/> }

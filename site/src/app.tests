@@ -6,7 +6,7 @@ import ./carving { Sketch }
 import ./game { Settings }
 import ./grid
 import ./test_caves { Box, cell, hall, sketch_of, without_sealed_chamber }
-import ./test_pages { figures, hue_at, hues_at, is_on, look, open_cave, open_window, play }
+import ./test_pages { covers, figures, hue_at, hues_at, is_on, look, open_cave, open_window, play, windows }
 
 with test_tabs
 
@@ -409,11 +409,6 @@ test "an open chamber doesn't show before a ripple has reached it"
 
 // ## What the page's words mustn't hide
 
-fn covers(box: BoundingBox, at: Vec2, margin: F64 = 0.0) -> Bool {
-  box.x - margin < F64(at.x) < box.x + box.width + margin
-    and box.y - margin < F64(at.y) < box.y + box.height + margin
-}
-
 // The nest is this far from the bird, which is well out of the window.
 fn nest_at(x: Int, y: Int) -> Sketch {
   Sketch { ..sketch_of([hall]), start: cell(230, 30), nest: cell(230 + x, 30 + y) }
@@ -446,10 +441,6 @@ test "on a phone that's on its side, the caption doesn't lie across the bird" {
   wait(50ms)
   expect not covers(tab.bounding_box(css(".caption")), vec2(667, 331) / 2, margin: 20.0)
 }
-
-const windows = [
-  (320, 480), (360, 640), (412, 780), (568, 300), (667, 331), (740, 340), (932, 400), (800, 500),
-]
 
 test "in a window of any usual shape, the words fit, and leave the bird and the nest's arrow clear"
     with FirstCave = Sketches { waiting: [nest_at(0, 200), nest_at(-200, 90)] } {

@@ -149,11 +149,15 @@ pub view Caption(report: Report) {
         } else {
           "Press where it should fly. Catch moths, and follow the red light to the nest."
         }
-        " "
-        <button class="link" on.click={controls.run(:hunt)}>"Try a hunt"</button>
+        <Invitation/>
       </p>
     }
   </section>
+}
+
+view Invitation() {
+  " "
+  <button class="link" on.click={controls.run(:hunt)}>"Try a hunt"</button>
 }
 
 view Home(homecoming: Homecoming, has_given_up: Bool) {
@@ -166,11 +170,9 @@ view Home(homecoming: Homecoming, has_given_up: Bool) {
     } else {
       " The crystal chamber is sealed. It returned no echo, so the map never showed it."
     }
+    <Invitation/>
   </p>
-  <div class="choices">
-    <button on.click={controls.run(:hunt)}>"Try a hunt"</button>
-    <button class="primary" on.click={controls.run(:next_cave)}>"Fly on"</button>
-  </div>
+  <button class="primary" on.click={controls.run(:next_cave)}>"Fly on"</button>
 }
 
 view HuntResult(cave: CaveNumber, score: Score, percent_charted: Int) {

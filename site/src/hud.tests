@@ -1,6 +1,6 @@
 import test_tabs { BoundingBox, BrowserTab, TestColor, becomes_true, css, wait }
 import ./game { Game, Settings }
-import ./test_pages { hue_at, look, open_cave, open_window }
+import ./test_pages { hue_at, is_inside, look, open_cave, open_window }
 
 with test_tabs
 
@@ -171,13 +171,6 @@ test "nothing in the picture moves behind the help, and the settings outlast it"
 }
 
 // ## The help fits the window
-
-fn is_inside(inner: BoundingBox, outer: BoundingBox) -> Bool {
-  outer.x <= inner.x
-    and inner.x + inner.width <= outer.x + outer.width
-    and outer.y <= inner.y
-    and inner.y + inner.height <= outer.y + outer.height
-}
 
 fn last_key(tab: BrowserTab) -> BoundingBox {
   tab.bounding_boxes(css("dialog kbd")).last() else never

@@ -1,7 +1,7 @@
 // Opens the page, beside a twin of its game that says where everything ought to be.
 import json
 import shading { Vec2 }
-import test_tabs { BrowserTab, becomes_true, css, open_blank_tab, wait }
+import test_tabs { BoundingBox, BrowserTab, becomes_true, css, open_blank_tab, wait }
 import ./app { FirstCave }
 import ./carving { Sketch }
 import ./game { Game, Settings }
@@ -77,6 +77,24 @@ fn hue_of(r: Int, g: Int, b: Int) -> Hue {
   }
 
   if b > r + 15 { :blue } else { :gray }
+}
+
+// ## Layout
+
+pub const windows = [
+  (320, 480), (360, 640), (412, 780), (568, 300), (667, 331), (740, 340), (932, 400), (800, 500),
+]
+
+pub fn covers(box: BoundingBox, at: Vec2, margin: F64 = 0.0) -> Bool {
+  box.x - margin < F64(at.x) < box.x + box.width + margin
+    and box.y - margin < F64(at.y) < box.y + box.height + margin
+}
+
+pub fn is_inside(inner: BoundingBox, outer: BoundingBox) -> Bool {
+  outer.x <= inner.x
+    and inner.x + inner.width <= outer.x + outer.width
+    and outer.y <= inner.y
+    and inner.y + inner.height <= outer.y + outer.height
 }
 
 // ## Hunts

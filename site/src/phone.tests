@@ -1,0 +1,114 @@
+// Hunting by touch, on a small screen.
+import shading { Vec2, vec2 }
+import test_tabs { BoundingBox, BrowserTab, becomes_true, css, open_blank_tab, wait }
+import ./app { FirstCave }
+import ./camera { Camera }
+import ./test_pages {
+  PlainRoom, covers, figures, hunt_in_room, is_inside, press_east, save_best, windows,
+}
+
+with test_tabs
+
+const phones = [(390, 844), (844, 390)]
+
+fn open_phone(window: Vec2) -> BrowserTab {
+  tab = open_blank_tab()
+  tab.add_gpu()
+  tab.add_touch_screen()
+  resize(tab, window)
+  tab.visit("/")
+  tab.set_gpu_drawing(false)
+  tab.set_frame_rate(20)
+  wait(100ms)
+  tab
+}
+
+fn size_of(window: (Int, Int)) -> Vec2 { vec2(F32(window.0), F32(window.1)) }
+
+fn resize(tab: BrowserTab, window: Vec2) {
+  tab.resize(window.x.to_int() else never, window.y.to_int() else never)
+}
+
+// All of these are inside the window, and none covers another.
+fn expect_to_fit(tab: BrowserTab, selector: Str, window: Vec2) {
+  boxes = tab.bounding_boxes(css(selector))
+  for k, box in boxes {
+    expect is_inside(box, BoundingBox { x: 0, y: 0, width: F64(window.x), height: F64(window.y) })
+    expect not boxes[..k].any(other => other.overlaps(box))
+  }
+}
+
+fn expect_bird_clear(tab: BrowserTab, window: Vec2) {
+  expect_to_fit(
+    tab,
+    "header, nav button, figure, .clicker, .caption > p, .caption button:not(.link)",
+    window,
+  )
+
+  // The camera lets the bird get 12 cells from the middle, and its wings reach 6 more.
+  leeway = 18 * F64((window.x * window.y / (216 * 135)).sqrt())
+  for box in tab.bounding_boxes(css("header, nav, figure, .clicker, .caption")) {
+    expect not covers(box, window / 2, margin: leeway)
+  }
+}
+
+test "touch alone begins a hunt, clicks, steers, and chooses the last of 50 caves" {
+  set_time_limit(12m)
+  window = size_of(phones[each(0, 1)])
+  tab = open_phone(window)
+  for cave in 1..=50 { save_best(tab, cave * 199, 14, 40, 10, 300) }
+  expect_bird_clear(tab, window)
+  tab.tap("Hunt")
+  wait(500ms)
+  tab.tap("Click")
+  press_east(tab, 45)
+  expect becomes_true(5s, () => figures(tab)[3] == "1 knock")
+  expect figures(tab)[1] == "10 clicks left"
+  expect_bird_clear(tab, window)
+
+  tab.tap("Logbook")
+  wait(500ms)
+  tab.tap("Go")
+  expect_to_fit(tab, "dialog :is(h2, .bests, input, footer button, .trouble)", window)
+  expect not tab.overflows_horizontally(css(".bests"))
+  list = tab.bounding_box(css(".bests"))
+  for _ in 0..30 {
+    tab.finger_down(css(".bests"), 150.0, list.height - 10)
+    tab.finger_move(css(".bests"), 150.0, 10.0)
+    tab.finger_up()
+  }
+
+  expect is_inside(tab.bounding_box("Cave 9950"), list)
+  tab.tap("Cave 9950")
+  wait(100ms)
+  expect figures(tab)[..2] == ["Cave 9950", "11 clicks left"]
+}
+
+test "in a window of any usual shape, a hunt's words and buttons fit, and leave the bird clear"
+    with FirstCave = PlainRoom {} {
+  set_time_limit(12m)
+  tab = open_phone(vec2(800, 500))
+  shapes = (windows[..] + phones).map(size_of)
+  for key in ["h", "f"] {
+    tab.press(key)
+    wait(100ms)
+    for window in shapes {
+      resize(tab, window)
+      expect_bird_clear(tab, window)
+    }
+  }
+
+  save_best(tab, 1, 14, 40, 10, 300)
+  hunt_in_room(tab)
+  for window in shapes {
+    resize(tab, window)
+    expect_bird_clear(tab, window)
+
+    // The camera then pulls back. No carved cave has its nest further down than row 198.
+    var camera = Camera(vec2(224, 198))
+    camera.follow(vec2(224, 198), true, 1.5)
+    view = camera.view(window.x / window.y)
+    expect F64((198 - view.top_left.y) / view.size.y * window.y)
+      < tab.bounding_box(css(".caption")).y
+  }
+}
