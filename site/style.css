@@ -73,6 +73,7 @@ dialog > * { flex: none; margin: 0; }
 .instructions { flex: 0 1 auto; overflow-y: auto; margin-inline: calc(-1 * var(--space)); padding-inline: var(--space); border-radius: 0.25rem; }
 :is(.instructions, .bests):focus-visible { outline: 1px solid #4a5b82; }
 dialog p { color: #cdd6e6; }
+dialog p svg { display: inline; vertical-align: -0.15em; }
 
 .logbook .bests { flex: 0 1 auto; min-height: 0; max-height: 26rem; padding: 0; }
 .bests tr { --row-background: #0c1324; }

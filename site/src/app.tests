@@ -6,7 +6,9 @@ import ./carving { Sketch }
 import ./game { Settings }
 import ./grid
 import ./test_caves { Box, cell, hall, sketch_of, without_sealed_chamber }
-import ./test_pages { covers, figures, hue_at, hues_at, is_on, look, open_cave, open_window, play, windows }
+import ./test_pages {
+  covers, figures, hue_at, hues_at, is_on, look, open_cave, open_window, play, windows,
+}
 
 with test_tabs
 
@@ -52,6 +54,7 @@ test "each key and button does its job" {
 
   tab.click("Help")
   expect tab.is_visible("Seeing by clicks")
+  expect tab.has_text(css("dialog"), "Hunt begins this cave afresh, with 12 clicks.")
   tab.click("Close")
   expect not tab.is_visible("Seeing by clicks")
 }

@@ -5,7 +5,7 @@ import widgets/dialog
 import widgets/shortcuts { Command }
 import ./controls { Action }
 import ./ear { listening_ticks }
-import ./hunt { Score }
+import ./hunt { Score, clicks_per_moth, first_clicks }
 import ./numbering { CaveNumber }
 import ./report { Recording, Report }
 import ./saved
@@ -221,6 +221,20 @@ pub view Help() {
         "Press, drag or use the arrow keys to fly. Ripples light up "
         <span class="moth">"moths"</span>
         " for the chicks. Reach the nest, and you'll see how true your map was."
+      </p>
+      <h3>"Hunting"</h3>
+      <p>
+        <Icon name={icons.crosshair}/>
+        " Hunt begins this cave afresh, with {first_clicks} clicks. The opening click takes one, and after that the bird clicks only for Space or the Click button. Each moth gives {clicks_per_moth} more, the first time that it's caught."
+      </p>
+      <p>
+        "Touching rock is a "
+        <span class="knock">"knock"</span>
+        ", at most once in two seconds, and frees the moth that you caught last. Turn on “Let it fly” or “Show the rock” before the nest, and the hunt won't count. Slow motion is allowed."
+      </p>
+      <p>
+        <Icon name={icons.book_open}/>
+        " The logbook keeps your best in each cave, and can take you to any cave. More moths at the nest is better, then fewer clicks, fewer knocks and fewer seconds."
       </p>
       <shortcuts.Sheet commands={commands}/>
     </div>
