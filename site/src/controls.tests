@@ -4,7 +4,7 @@ import test_tabs { BrowserTab, becomes_true, css, role, wait }
 import ./app { FirstCave }
 import ./game { Game, Settings }
 import ./test_pages {
-  PlainRoom, figures, hues_at, hunt_in_room, is_on, look, open_cave, play, press_east,
+  PlainRoom, figures, hues_at, hunt_in_room, is_on, look, open_cave, play, press_east, read_logbook,
 }
 
 with test_tabs
@@ -118,6 +118,33 @@ test "showing the rock ends a hunt, even if it's hidden again before the next fr
   wait(100ms)
   expect figures(tab)[..2] == ["Cave 2", "1 click"]
     and not tab.has_text(role(:status), "won't count")
+}
+
+test "a hunt that was given up leaves the logbook empty, and H then starts from nothing" {
+  set_time_limit(20m)
+  tab = open_cave()
+  tab.set_frame_rate(15)
+  tab.press("h")
+  wait(2s)
+  for key in ["r", "r", "f"] { tab.press(key) }
+  expect becomes_true(180s, () => tab.is_visible("Fly on"))
+  expect tab.has_text(role(:status), "won't count") and read_logbook(tab).is_empty()
+
+  // There was daylight, and a wall at the start was on the map.
+  var twin = Game(1), earlier = Game(1)
+  for _ in 0..40 { earlier.advance(0.05, guided) }
+  wall =
+    earlier.world.chart.arcs.filter(arc => not arc.is_ghost).max_by(arc => arc.radius) else never
+  tab.set_frame_rate(60)
+  wait(100ms)
+  for key in ["r", "h"] { tab.press(key) }
+  twin.start_hunt()
+  play(tab, edit twin, 4, settings: guided)
+  expect figures(tab) == fresh_hunt
+  expect hues_at(tab, twin, vec2(61.5, 178.5))[0] == :white
+  for beyond in [0, 3, 6] {
+    expect hues_at(tab, twin, wall.middle() + wall.direction * F32(beyond)).all(hue => hue == :dark)
+  }
 }
 
 test "keys that come between two frames act in the order that they were pressed" {
