@@ -61,13 +61,16 @@ pub fn Game.click(edit self) { @world.ask_for_click() }
 pub fn Game.go_to(edit self, number: CaveNumber) {
   claim @number == number and @world.chart.arcs.is_empty()
 
+  // From a hunt, finished or not, it's a hunt. From free play, it's free play.
+  claim if old @world.hunt is none { @world.hunt is none } else { @world.is_hunting() }
+
   @begin(number, carving.carve(number), is_hunt: @world.hunt is not none)
 }
 
 pub fn Game.next_cave(edit self) { @go_to(numbering.after(@number)) }
 
 pub fn Game.start_hunt(edit self) {
-  claim @number == old @number and @world.chart.arcs.is_empty()
+  claim @number == old @number and @world.chart.arcs.is_empty() and @world.is_hunting()
 
   @begin(@number, copy @world.layout, is_hunt: true)
 }
@@ -90,6 +93,21 @@ pub fn Game.has_given_up(self) -> Bool { @began_as_hunt and @world.hunt is none 
 
 // If a hunt reaches the nest in this frame, this returns its entry for the logbook.
 pub fn Game.advance(edit self, frame_seconds: F32, settings: Settings) -> ignorable Entry? {
+  // It stays in its cave, and keeps its map, unless it's flying by itself.
+  claim settings.flies_itself
+    or (@number == old @number and @world.chart.has_kept(old @world.chart))
+
+  // An entry is for this cave, from a hunt that has just reached its nest with no help.
+  claim if result is some(entry) {
+    entry.cave == @number == old @number
+      and old @world.is_hunting()
+      and @world.homecoming is not none
+      and @world.score() == entry.score
+      and not (settings.flies_itself or settings.shows_rock)
+  }
+
+  claim if old @world.is_hunting() and @world.score() is not none { result is not none }
+
   was_hunting = @world.is_hunting()
   seconds = min(frame_seconds, longest_frame)
   if settings.shows_rock { @give_up_hunt() }

@@ -40,6 +40,14 @@ pub fn Hunt.new() -> Hunt { Hunt {} }
 
 // Returns whether that's a knock. Once the bird is home, it never is.
 pub fn Hunt.touch_rock(edit self, step: Int) -> Bool {
+  claim result == (@score is none and not (old @last_knock is some(last) and step - last < 2 * 120))
+  claim if result {
+    identical(self, Hunt { ..old self, knocks: @knocks, last_knock: step })
+      and @knocks == old @knocks + 1
+  } else {
+    identical(self, old self)
+  }
+
   if @score is not none { return false }
   if @last_knock is some(last) and step - last < steps_of_grace { return false }
   (@knocks, @last_knock) = (@knocks + 1, step)

@@ -40,3 +40,11 @@ pub fn Logbook.list(self) -> List<Entry> {
 
   @bests.keys().sorted().map(cave => Entry { cave, score: @best(cave) else never })
 }
+
+// However many entries are added, and in whatever order, no cave's best is lost or gets worse.
+pub proof fn never_gets_worse(earlier: [Entry], later: [Entry], cave: CaveNumber) {
+  require every entry in earlier { later.has(entry) }
+  claim if Logbook.of(earlier).best(cave) is some(was) {
+    Logbook.of(later).best(cave) is some(now) and not was.beats(now)
+  }
+}

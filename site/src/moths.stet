@@ -30,6 +30,8 @@ pub type Moths { pub readonly free: List<Moth>, pub readonly caught: List<Moth> 
 
 // Each haunt is well clear of the rock, so the bird can get to it.
 pub fn Moths.new(layout: Layout) -> Moths {
+  claim result.ever_caught() == 0
+
   var rng = random.new(layout.nest), free = List<Moth>()
   for middle in layout.chambers {
     haunts = grid.cells_around(middle, 38).filter(cell => is_good_haunt(layout, cell))
@@ -61,6 +63,20 @@ pub fn Moths.step(edit self, around: Air, bird: Vec2, time: F32, seconds: F32) {
   // A moth is either free or caught, and none is ever lost.
   claim @count() == old @count()
 
+  // At most one is caught, and goes to the end of the line. It only counts if it's the first time.
+  claim if @caught.size == old @caught.size {
+    identical(@caught, old @caught) and @ever_caught() == old @ever_caught()
+  } else {
+    @caught.last() is some(latest)
+      and identical(@caught, old @caught + [latest])
+      and (any moth in old @free { latest.is_same_as(moth) })
+      and @ever_caught() == old @ever_caught() + Int(not latest.has_escaped)
+  }
+
+  claim every moth in @free {
+    any earlier in old @free { moth.is_same_as(earlier) }
+  }
+
   @react(@pressures(around, time), bird, time, seconds)
 }
 
@@ -78,6 +94,18 @@ fn Moths.react(edit self, pressures: [Int], bird: Vec2, time: F32, seconds: F32)
 
 // The moth that was caught last, if there is one, is at once back where it lived, unlit.
 pub fn Moths.free_latest(edit self, time: F32) {
+  claim @count() == old @count() and @ever_caught() == old @ever_caught()
+  claim if (old @caught).last() is some(latest) {
+    identical(@caught + [latest], old @caught)
+      and @free.last() is some(freed)
+      and identical(@free, old @free + [freed])
+      and freed.is_same_as(Moth { ..latest, has_escaped: true })
+      and identical(freed.place, latest.place_at(time))
+      and freed.glow == 0
+  } else {
+    identical(self, old self)
+  }
+
   moth = @caught.pop() else return
   @free.push(Moth {
     haunt: moth.haunt,
@@ -89,6 +117,9 @@ pub fn Moths.free_latest(edit self, time: F32) {
 
 // The caught moths trail after `head` in a line.
 pub fn Moths.follow(edit self, head: Vec2, seconds: F32) {
+  claim identical(@free, old @free) and @caught.size == old @caught.size
+  claim every k, moth in @caught { moth.is_same_as(old @caught[k]) }
+
   var leader = head, gap: F32 = 6
   for edit moth in @caught {
     slack = leader - moth.place
@@ -96,6 +127,11 @@ pub fn Moths.follow(edit self, head: Vec2, seconds: F32) {
     moth.glow = max(moth.glow - seconds * 1.3, 0)
     (leader, gap) = (moth.place, 2)
   }
+}
+
+// It may have moved, or changed its glow.
+spec fn Moth.is_same_as(self, other: Moth) -> Bool {
+  identical(@haunt, other.haunt) and @has_escaped == other.has_escaped
 }
 
 fn Moth.place_at(self, time: F32) -> Vec2 {

@@ -130,7 +130,11 @@ pub fn hunt_in_room(tab: BrowserTab, clicks: Int = 1) {
 pub fn save_best(tab: BrowserTab, cave: Int, moths: Int, clicks: Int, knocks: Int, seconds: Int) {
   entry = json.fill(
     `{"cave": ?, "score": {"moths": ?, "clicks": ?, "knocks": ?, "seconds": ?}}`,
-    cave, moths, clicks, knocks, seconds,
+    cave,
+    moths,
+    clicks,
+    knocks,
+    seconds,
   )
   tab.store_file("bests/{cave}-{moths}-{clicks}-{knocks}-{seconds}", entry.bytes)
 }

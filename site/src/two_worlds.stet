@@ -59,6 +59,7 @@ pub proof fn start_as_twins(one: Layout, other: Layout, is_hunt: Bool) {
   claim if begun(one, is_hunt) is some(a) and begun(other, is_hunt) is some(b) { are_twins(a, b) }
 
   walled_off.starts_alike(one.cave, other.cave, one.reach)
+  walled_off.stays_alike_after_a_click(Air(one.cave), Air(other.cave), one.reach, one.start)
 }
 
 fn begun(layout: Layout, is_hunt: Bool) -> World? { World(layout, is_hunt: is_hunt) }

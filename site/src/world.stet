@@ -62,11 +62,30 @@ pub type World {
   claim every method { @chart.has_kept(old @chart) }
   // No moth is ever lost, and none appears.
   claim every method { @moths.count() == old @moths.count() }
+  // A hunt never makes more clicks than it has earned, and makes none that weren't asked for.
+  claim @hunt is none or @clicks <= 12 + 2 * @moths.ever_caught()
+  claim every pub method except [ask_for_click] { old @hunt is none or @clicks == old @clicks }
+  // A hunt has a result just when the bird is home, and until then the pilot has no part in it.
+  claim @hunt is none or (@score() is none) == (@homecoming is none)
+  claim if @is_hunting() { @is_guided }
+  // Only a step gives it that result, which is then fixed.
+  claim every pub method except [step] { @score() == old @score() }
+  claim every method { old @score() is none or @score() == old @score() }
+  // Free play never turns into a hunt, and never loses a moth that it has caught.
+  claim every method {
+    if old @hunt is none {
+      @hunt is none and @moths.caught.size >= old @moths.caught.size
+    }
+  }
 
 pub fn World.new(take layout: Layout, is_hunt: Bool = false) -> World {
   // The map starts blank.
   claim result.chart.arcs.is_empty()
   claim every clearness in result.chart.clearness { clearness == 0 }
+
+  // The opening click is the first of a hunt's twelve.
+  claim result.clicks == 1 and result.moths.ever_caught() == 0
+  claim if is_hunt { result.hunt == Hunt() } else { result.hunt is none }
 
   bird = Bird(layout.start)
   var world = World {
@@ -103,6 +122,12 @@ pub fn World.is_hunting(self) -> Bool { @hunt is not none and @score() is none }
 
 // In free play there's no limit.
 pub fn World.clicks_left(self) -> Int? {
+  claim if result is some(left) {
+    @hunt is not none and left == 12 + 2 * @moths.ever_caught() - @clicks and left >= 0
+  } else {
+    @hunt is none
+  }
+
   if @hunt is none {
     none
   } else {
@@ -127,6 +152,13 @@ pub fn World.give_up_hunt(edit self) {
 
 // Clicking before the last echoes are in is allowed, though they're then taken for the new click's.
 pub fn World.ask_for_click(edit self) {
+  // Asking too soon, or with none left, does nothing and costs nothing.
+  claim if old @ear.readings.size < steps_to_draw_breath or old @clicks_left() == 0 {
+    identical(self, old self)
+  } else {
+    @clicks == old @clicks + 1
+  }
+
   if @ear.readings.size >= steps_to_draw_breath { @click() }
 }
 
@@ -159,6 +191,16 @@ pub fn World.step(edit self) {
       old @air,
     )
 
+  // A hunt's result is how things stand as the bird comes within reach of its nest.
+  claim if old @is_hunting() {
+    @hunt is some(hunt)
+      and (hunt.score is none) == ((@bird.place - @nest()).length() > nest_radius)
+      and (hunt.score is none or @has_scored(hunt))
+  }
+
+  // Nothing takes away the clicks that a moth has given.
+  claim @moths.ever_caught() >= old @moths.ever_caught()
+
   @steps += 1
   @fly()
   @move_moths()
@@ -168,6 +210,13 @@ pub fn World.step(edit self) {
 }
 
 fn World.fly(edit self) {
+  // A knock frees the moth that was caught last. Nothing else here touches the moths.
+  claim if @hunt?.knocks == old @hunt?.knocks or old @moths.caught.is_empty() {
+    identical(@moths, old @moths)
+  } else {
+    identical(@moths.caught[..], (old @moths.caught)[..old @moths.caught.size - 1])
+  }
+
   // It waits for its first echoes before it sets off.
   is_searching = not @is_guided and @clicks > 1 and @homecoming is none
   if is_searching and @steps % steps_between_plans == 0 {
@@ -193,9 +242,8 @@ fn World.head_of_moths(self) -> Vec2 {
 
 fn World.notice_nest(edit self) {
   if @homecoming is not none or (@bird.place - @nest()).length() > nest_radius { return }
-  percent_charted = survey.percent_charted(@layout, @chart.arcs)
+  (percent_charted, seconds) = (survey.percent_charted(@layout, @chart.arcs), @whole_seconds())
   @homecoming = Homecoming { time: @time(), moths: @moths.caught.size, percent_charted }
-  seconds = @whole_seconds()
   if edit @hunt is some(hunt) { hunt.finish(@moths.caught.size, @clicks, seconds) }
 
   // It settles on the rim, and not on top of the chicks.
@@ -226,6 +274,14 @@ fn World.tick_and_listen(edit self) {
 }
 
 // ## The words that those claims use
+
+spec fn World.has_scored(self, hunt: Hunt) -> Bool {
+  hunt.score is some(score)
+    and score.moths == @moths.caught.size
+    and score.clicks == @clicks
+    and score.knocks == hunt.knocks
+    and score.seconds == @steps / 120
+}
 
 spec fn World.has_listened_since(self, earlier: World) -> Bool {
   earlier.ear.is_listening() or @clicks > earlier.clicks
