@@ -197,7 +197,16 @@ type Inputs = List<Input> where it.size <= 6
 
 test "no input breaks a world" (inputs: Inputs) {
   set_time_limit(4m)
-  var world = World(layout_of(cave_of([closet])))
+  play_roughly(inputs, is_hunt: false)
+}
+
+test "no input breaks a hunt" (inputs: Inputs) {
+  set_time_limit(4m)
+  play_roughly(inputs, is_hunt: true)
+}
+
+fn play_roughly(inputs: [Input], is_hunt: Bool) {
+  var world = World(layout_of(cave_of([closet])), is_hunt: is_hunt)
   for input in inputs {
     match input {
       :point(x, y) => world.send_to(world.bird.place + shading.vec2(F32(x), F32(y)))
