@@ -4,6 +4,7 @@ import shading { Vec2, direction, smoothstep, vec2 }
 import ./chart { Arc, Chart }
 import ./ear { Echo }
 import ./grid
+import ./route
 
 // It plans over a lattice of waypoints that are this many cells apart.
 const spacing = 4
@@ -87,6 +88,18 @@ pub fn Pilot.steer(edit self, chart: Chart, place: Vec2, goal: Vec2) -> Vec2 {
   place_of(waypoint)
 }
 
+// Where the safest way that it knows has to bend. Unlike steering, this leaves the pilot as it was.
+pub fn Pilot.bends(self, chart: Chart, place: Vec2, goal: Vec2) -> List<Vec2> {
+  onward = @ways_to(chart, nearest(goal), nearest(place))
+  var places: List<Vec2> = [place], waypoint = nearest(place)
+  while onward[waypoint] is some(next) and next != nearest(goal) {
+    places.push(place_of(next))
+    waypoint = next
+  }
+
+  route.bends(places + [goal], at => @risk(chart, nearest(at)))
+}
+
 // The waypoints are too far apart to show the way out of a nook. So a bird that's getting nowhere
 // sets its route aside, and tries one way after another until it's clear.
 fn Pilot.way_out_of_snag(edit self, place: Vec2) -> Vec2? {
@@ -132,7 +145,16 @@ const moves: List<(Int, Int)> = [
 
 // Known air is cheapest to cross, and the unknown is cheaper than anything that looks like rock.
 fn Pilot.toll(self, chart: Chart, waypoint: Waypoint) -> F32 {
-  clearness = chart.clearness[grid.cell_at(place_of(waypoint))]
+  clearness = clearness_at(chart, waypoint)
   belief = @beliefs[waypoint]
   2 - clearness + belief.suspicion * 90 * (1 - clearness * 0.7) + belief.bruises * 150
+}
+
+// The part of the toll that comes from signs of rock.
+fn Pilot.risk(self, chart: Chart, waypoint: Waypoint) -> F32 {
+  @toll(chart, waypoint) - (2 - clearness_at(chart, waypoint))
+}
+
+fn clearness_at(chart: Chart, waypoint: Waypoint) -> F32 {
+  chart.clearness[grid.cell_at(place_of(waypoint))]
 }

@@ -38,6 +38,24 @@ test "it steers around rock that it has brushed against" {
   expect (pilot.steer(Chart(), start, goal).y - start.y).abs() >= 8
 }
 
+test "with nothing on its map, its way has no bends, wherever it goes" (from: Cell, to: Cell) {
+  expect Pilot().bends(Chart(), grid.middle_of(from), grid.middle_of(to)).is_empty()
+}
+
+test "its way bends for a wall that it has heard, but not for a ghost" {
+  is_ghost = each(true, false)
+  var pilot = Pilot()
+  pilot.heed(wall_ahead(is_ghost))
+  expect pilot.bends(Chart(), start, goal).is_empty() == is_ghost
+}
+
+test "its way bends for rock that it has brushed against, unless that's behind it" {
+  var pilot = Pilot()
+  pilot.bump(start + vec2(20, 0), vec2(1, 0))
+  expect pilot.bends(Chart(), start, goal).any(bend => (bend.y - start.y).abs() >= 8)
+  expect pilot.bends(Chart(), start + vec2(40, 0), goal).is_empty()
+}
+
 // It flies by touch alone, and thinks again three times a second, as it does in a world.
 fn arrives(cave: Cave, from: Cell, to: Vec2) -> Bool {
   chart = Chart()

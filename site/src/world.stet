@@ -137,6 +137,10 @@ pub fn World.clicks_left(self) -> Int? {
 
 pub fn World.soreness(self) -> F32 { @hunt?.soreness(@steps) else 0 }
 
+// Where the way from the bird to its nest has to bend, for the rock that the bird has heard or
+// touched. It isn't given the cave, or it would give away chambers that have returned no echo.
+pub fn World.bends_to_nest(self) -> List<Vec2> { @pilot.bends(@chart, @bird.place, @nest()) }
+
 pub fn World.send_to(edit self, goal: Vec2) { (@goal, @is_guided) = (goal, true) }
 
 // Leaves the bird to find its own way.
