@@ -21,6 +21,9 @@ pub fn cave_of(rooms: [Box], pillars: [Box] = []) -> Cave {
 
 pub const hall = Box { left: 20, top: 20, right: 241, bottom: 241 }
 
+// It stands across the way east from (130, 130), 20 cells off.
+pub const short_wall = Box { left: 150, top: 125, right: 152, bottom: 136 }
+
 // Clicks at (130, 130), and listens while drifting by this much in each tick.
 pub fn echoes_in(cave: Cave, drift: Vec2 = Vec2.zero()) -> List<Echo> {
   var air = Air(cave), place = grid.middle_of(cell(130, 130)), ear = Ear(place)
@@ -37,16 +40,19 @@ pub fn echoes_in(cave: Cave, drift: Vec2 = Vec2.zero()) -> List<Echo> {
 }
 
 // Its depths are true distances from the walls, as a carved cave's roughly are.
-pub fn sketch_of(rooms: [Box]) -> Sketch {
-  depths = List.filled_by(
-    grid.cell_count,
-    at => rooms.map(room => room.distance(grid.middle_of(at))).min() else never,
-  )
+pub fn sketch_of(rooms: [Box], pillars: [Box] = []) -> Sketch {
+  depths = List.filled_by(grid.cell_count, at => {
+    place = grid.middle_of(at)
+    var depth = rooms.map(room => room.distance(place)).min() else never
+    for pillar in pillars { depth = max(depth, -pillar.distance(place)) }
+    depth
+  })
+
   Sketch { depths, start: cell(130, 130), nest: cell(130, 110) }
 }
 
 // It's negative inside.
-fn Box.distance(self, place: Vec2) -> F32 {
+pub fn Box.distance(self, place: Vec2) -> F32 {
   max(
     max(F32(@left) - place.x, place.x - F32(@right)),
     max(F32(@top) - place.y, place.y - F32(@bottom)),

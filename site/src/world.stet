@@ -44,8 +44,8 @@ pub type World {
   pub readonly is_guided: Bool = false,
   pub readonly homecoming: Homecoming? = none,
   pub readonly hunt: Hunt? = none,
+  pub readonly steps: Int = 0,
   pilot: Pilot = Pilot(),
-  steps: Int = 0,
 }
   // The air moves in the layout's cave, which is the one that's drawn, and that never changes.
   claim @air.cave == @layout.cave

@@ -1,0 +1,179 @@
+import shading { vec2 }
+import ./carving { Sketch }
+import ./game { Settings }
+import ./grid
+import ./test_caves { Box, cell, hall, short_wall, sketch_of }
+
+const guided = Settings { flies_itself: false }
+const start: Vec2 = vec2(130.5, 130.5)
+const nest: Vec2 = vec2(170.5, 130.5)
+
+fn hunt_in(rooms: [Box], pillars: [Box] = [], home: Vec2 = nest) -> Game {
+  var game =
+    Game(1, sketch: Sketch { ..sketch_of(rooms, pillars: pillars), nest: grid.cell_at(home) })
+  game.start_hunt()
+  game
+}
+
+fn send(edit game: Game, goal: Vec2) {
+  game.point((goal - game.view().top_left) / game.view().size)
+}
+
+// The page asks for the line in every frame. This returns the last.
+fn play(
+  edit game: Game,
+  edit hint: Hint,
+  frames: Int,
+  settings: Settings = guided,
+) -> ignorable List<Vec2> {
+  var line = List<Vec2>()
+  for _ in 0..frames {
+    game.advance(0.05, settings)
+    line = hint.line(game, true)
+  }
+
+  line
+}
+
+fn length_of(line: [Vec2]) -> F32 {
+  var length: F32 = 0
+  for k in 1..line.size { length += (line[k] - line[k - 1]).length() }
+  length
+}
+
+// The place that's this far along a line, or its end.
+fn along(line: [Vec2], far: F32) -> Vec2 {
+  leg = line[1] - line[0]
+  if far < leg.length() { return line[0] + leg * (far / leg.length()) }
+  if line.size == 2 { line[1] } else { along(line[1..], far - leg.length()) }
+}
+
+fn clearance(line: [Vec2], wall: Box) -> F32 {
+  List.filled_by(1000, k => wall.distance(along(line, length_of(line) * F32(k) / 999))).min()
+    else never
+}
+
+test "across an open room the line is straight, from wherever the bird has got to" {
+  set_time_limit(2m)
+  var game = hunt_in([hall]), hint = Hint()
+  expect play(edit game, edit hint, 60) == [start, nest]
+  expect hint.line(game, false).is_empty()
+
+  send(edit game, vec2(130.5, 100.5))
+  for _ in 0..120 {
+    expect play(edit game, edit hint, 1) == [game.world.bird.place, nest]
+  }
+
+  expect (game.world.bird.place - vec2(130.5, 100.5)).length() < 0.1
+}
+
+test "it goes round a wall that has been heard, with room for the bird" {
+  set_time_limit(2m)
+  var game = hunt_in([hall], pillars: [short_wall]), hint = Hint()
+  line = play(edit game, edit hint, 40)
+  expect line[0] == start and line.last() == nest
+  expect clearance(line, short_wall) > 5 and length_of(line) < 70
+}
+
+test "it bends within a second of a wall's echo, and not before it, even in slow motion" {
+  set_time_limit(2m)
+  is_slow = each(false, true)
+  var game = hunt_in([hall], pillars: [short_wall]), hint = Hint()
+  loop {
+    line = play(edit game, edit hint, 1, settings: Settings { ..guided, is_slow })
+    if game.world.chart.arcs.first() is some(arc) {
+      expect game.world.time() < arc.painted_at + 1
+      if line.size > 2 { return }
+    } else {
+      expect line == [start, nest] and game.world.time() < 1
+    }
+  }
+}
+
+// It's 70 cells from the start, which is out of earshot.
+const far_wall = Box { left: 200, top: 125, right: 202, bottom: 136 }
+const far_nest: Vec2 = vec2(225.5, 130.5)
+
+test "it knows nothing of a wall until the bird has clicked near it, or touched it" {
+  set_time_limit(4m)
+  var game = hunt_in([hall], pillars: [far_wall], home: far_nest), hint = Hint()
+  send(edit game, vec2(180.5, 130.5))
+  expect play(edit game, edit hint, 120).size == 2
+  if each(true, false) {
+    game.click()
+  } else {
+    send(edit game, far_nest)
+    while game.world.hunt?.knocks == 0 { play(edit game, edit hint, 1) }
+    send(edit game, vec2(180.5, 130.5))
+    expect game.world.chart.arcs.is_empty()
+  }
+
+  expect clearance(play(edit game, edit hint, 40), far_wall) > 2
+}
+
+// The nest is in a second room, and a tunnel that's out of earshot may lead round to it.
+const first_room = Box { left: 100, top: 40, right: 160, bottom: 160 }
+const second_room = Box { left: 190, top: 40, right: 250, bottom: 160 }
+const far_tunnel = Box { left: 150, top: 40, right: 200, bottom: 62 }
+
+test "it doesn't give away a tunnel that has returned no echo, and still reaches the nest" {
+  set_time_limit(2m)
+  var open = hunt_in([first_room, second_room, far_tunnel], home: far_nest), one = Hint()
+  var shut = hunt_in([first_room, second_room], home: far_nest), other = Hint()
+  for _ in 0..60 {
+    expect play(edit open, edit one, 1) == play(edit shut, edit other, 1)
+  }
+
+  line = other.line(shut, true)
+  expect line.size > 2 and line[0] == start and line.last() == far_nest
+}
+
+test "it makes no detour for a moth, even while the bird chases one" {
+  set_time_limit(2m)
+  var game = Game(1, sketch: Sketch {
+    ..sketch_of([hall]),
+    nest: cell(130, 100),
+    start: cell(50, 100),
+    chambers: [vec2(40, 130)],
+  })
+
+  var hint = Hint()
+  line = play(edit game, edit hint, 40, settings: Settings {})
+  (bird, home) = (game.world.bird.place, game.world.nest())
+  moth = game.world.moths.quarry(bird) else never
+  expect (moth - bird).dot(home - bird) < 0 and (game.world.goal - bird).dot(home - bird) < 0
+  expect line == [bird, home]
+}
+
+test "it goes at the nest for good, and a new cave's line owes nothing to the last one's" {
+  set_time_limit(2m)
+  var game = hunt_in([hall], pillars: [short_wall]), hint = Hint()
+  expect play(edit game, edit hint, 40).size > 2
+
+  // The new hunt is at the same step, though the line hasn't been asked for meanwhile.
+  game.start_hunt()
+  send(edit game, vec2(130.5, 100.5))
+  for _ in 0..40 { game.advance(0.05, guided) }
+  expect hint.line(game, true) == Hint().line(game, true)
+
+  for goal in [vec2(170.5, 100.5), nest, vec2(170.5, 160.5)] {
+    send(edit game, goal)
+    for _ in 0..80 {
+      expect play(edit game, edit hint, 1).is_empty() == (game.world.homecoming is not none)
+    }
+  }
+
+  expect game.world.homecoming is not none and (game.world.bird.place - nest).length() > 20
+  game.start_hunt()
+  expect hint.line(game, true) == [start, nest]
+}
+
+test "in each of caves 1 to 8, following the line gets the bird home" {
+  set_time_limit(12m)
+  var game = Game(each(1..=8)), hint = Hint()
+  while play(edit game, edit hint, 1) is [_, ..] and game.world.time() < 120 {
+    send(edit game, along(hint.line(game, true), 10))
+  }
+
+  expect game.world.homecoming is not none
+}
