@@ -177,3 +177,22 @@ test "in each of caves 1 to 8, following the line gets the bird home" {
 
   expect game.world.homecoming is not none
 }
+
+test "in a real flight, it bends only near a wall that has been heard" {
+  set_time_limit(4m)
+  var game = Game(each(1, 2, 3)), hint = Hint(), bends = 0
+  for _ in 0..50 {
+    for _ in 0..20 { game.advance(0.05, Settings {}) }
+    if game.world.homecoming is not none { break }
+    line = hint.line(game, true)
+    walls = game.world.chart.arcs.filter(arc => not arc.is_ghost)
+
+    // The pilot suspects rock for up to 21 cells from an arc's middle, and plans in steps of four.
+    for bend in line[1..line.size - 1] {
+      expect (walls.map(arc => (arc.middle() - bend).length()).min() else never) < 30
+      bends += 1
+    }
+  }
+
+  expect bends > 0
+}
