@@ -11,7 +11,7 @@ main {
   position: fixed;
   inset: 0;
   display: grid;
-  grid-template: "heading heading tools" auto ". . ." 1fr "trace caption caption" auto / 17rem 1fr auto;
+  grid-template: "heading heading tools" auto ". . ." 1fr "trace caption caption" auto / 17rem minmax(0, 1fr) minmax(0, auto);
   gap: 0.75rem 2rem;
   padding: 1.1rem 1.4rem;
   color: #b4bfd4;
@@ -31,7 +31,7 @@ h1 { margin: 0; font-size: 1.45rem; font-weight: 400; letter-spacing: 0.02em; co
 .figures li { margin: 0; }
 
 nav { grid-area: tools; display: flex; align-items: start; gap: 0.25rem; }
-nav button { color: #b4bfd4; }
+nav button { flex: 0 1 auto; min-width: 0; color: #b4bfd4; }
 nav button[aria-pressed="true"] { color: #f7bb62; background: #f7bb6222; }
 
 figure { grid-area: trace; align-self: end; padding: 0.4rem 0.6rem; border-radius: 0.5rem; background: #0a1222e6; }
@@ -100,7 +100,6 @@ dialog p svg { display: inline; vertical-align: -0.15em; }
   main { grid-template: "heading" auto "." 1fr "caption" auto "trace" auto "tools" auto / minmax(0, 1fr); padding: 0.9rem; }
   main { --beside-trace: 5rem; --beside-caption: 0; }
   nav { justify-content: space-between; gap: 0; }
-  nav button { flex: 0 1 auto; min-width: 0; }
   .clicker { grid-area: trace; }
   figure svg { height: 2.2rem; }
   .caption { justify-self: center; flex-direction: column; gap: min(0.5rem, 0.8vh) 0.5rem; font-size: min(1em, 4.1vw); text-align: center; }
@@ -109,7 +108,7 @@ dialog p svg { display: inline; vertical-align: -0.15em; }
 
 /* A phone on its side has no height to stack them in, so they go back to the corners. */
 @media (min-width: 32rem) and (max-width: 44rem) and (orientation: landscape) {
-  main { grid-template: "heading heading tools" auto ". . ." 1fr "trace caption caption" auto / 13rem 1fr auto; column-gap: 1rem; }
+  main { grid-template: "heading heading tools" auto ". . ." 1fr "trace caption caption" auto / 13rem minmax(0, 1fr) minmax(0, auto); column-gap: 1rem; }
   main { --beside-trace: 0; --beside-caption: 5rem; }
   h1 { font-size: 1.05rem; }
   nav button { width: 2.25rem; }

@@ -8,6 +8,7 @@ import ./carving { Sketch }
 import ./controls
 import ./drawing/picture
 import ./game { Game }
+import ./hint { Hint }
 import ./hud
 import ./logbook_dialog { LogbookDialog }
 import ./report { Recording, Report }
@@ -48,7 +49,7 @@ task find_gpu {
 task play {
   run while @screen is some(canvas)
 
-  var game = Game(saved.resume(), sketch: FirstCave.sketch())
+  var game = Game(saved.resume(), sketch: FirstCave.sketch()), hint = Hint()
   var last_frame = await Window.next_frame()
   loop {
     now = await Window.next_frame()
@@ -64,7 +65,7 @@ task play {
       if game.visit != visit { saved.note_cave(game.number) }
     }
 
-    picture.draw(canvas, game, hud.share_above_trace())
+    picture.draw(canvas, game, hint.line(game, controls.shows_way), hud.share_above_trace())
     (@progress, @recording) = (Report.of(game), Recording.of(game.world.ear))
   }
 }

@@ -35,6 +35,7 @@ test "each key and button does its job" {
   tab = open_cave()
   for (key, tool) in [
     ("f", "Let it fly"), ("m", "Whole cave"), ("s", "Slow motion"), ("r", "Show the rock"),
+    ("w", "Show the way"),
   ] {
     was_on = is_on(tab, tool)
     tab.press(key)

@@ -10,6 +10,7 @@ pub type Action =
   | fly_itself
   | whole_cave
   | show_rock
+  | show_way
   | slow_motion
   | next_cave
   | hunt
@@ -24,6 +25,9 @@ type Request = next_cave | go_to(CaveNumber) | start_hunt | give_up_hunt
 
 pub var settings = Settings {}
 pub var panel: Panel? = none
+
+// This isn't among the settings, since the game has no need to know it.
+pub var shows_way = false
 
 var pressed = Pointers()
 var is_new_press = false
@@ -44,6 +48,7 @@ pub fn run(action: Action) {
       @settings.shows_rock = not @settings.shows_rock
       if @settings.shows_rock { @requests.push(:give_up_hunt) }
     }
+    :show_way => @shows_way = not @shows_way
     :slow_motion => @settings.is_slow = not @settings.is_slow
     :next_cave => @requests.push(:next_cave)
     :hunt => {

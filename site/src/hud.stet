@@ -17,6 +17,7 @@ pub const commands: List<Command<Action>> = [
   Command { id: :whole_cave, label: "Whole cave", keys: "m" },
   Command { id: :slow_motion, label: "Slow motion", keys: "s" },
   Command { id: :show_rock, label: "Show the rock", keys: "r" },
+  Command { id: :show_way, label: "Show the way", keys: "w" },
   Command { id: :next_cave, label: "Next cave", keys: "n" },
   Command { id: :hunt, label: "Hunt", keys: "h" },
   Command { id: :logbook, label: "Logbook", keys: "l" },
@@ -55,6 +56,7 @@ pub view Toolbar() {
     <Tool action={:show_rock} is_on={controls.settings.shows_rock}>
       <Icon name={icons.flashlight}/>
     </Tool>
+    <Tool action={:show_way} is_on={controls.shows_way}><Icon name={icons.route}/></Tool>
     <Tool action={:next_cave}><Icon name={icons.skip_forward}/></Tool>
     <Tool action={:hunt}><Icon name={icons.crosshair}/></Tool>
     <Tool action={:logbook}><Icon name={icons.book_open}/></Tool>

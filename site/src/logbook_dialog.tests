@@ -16,7 +16,7 @@ test "only a cave's number is taken, and the cave waits meanwhile" {
   tab = open_cave()
   tab.click("Logbook")
   (before, traced) = (figures(tab), trace_of(tab))
-  for key in ["n", "r", "h", "space", "right", "?"] { tab.press(key) }
+  for key in ["n", "r", "w", "h", "space", "right", "?"] { tab.press(key) }
   expect not tab.is_visible(role(:alert))
   for text in ["0", "10000", "2.5", "nr", ""] {
     enter(tab, text)
@@ -27,7 +27,7 @@ test "only a cave's number is taken, and the cave waits meanwhile" {
   tab.press("escape")
   wait(50ms)
   expect figures(tab) == before and trace_of(tab) != traced
-  expect is_on(tab, "Let it fly") and not is_on(tab, "Show the rock")
+  expect is_on(tab, "Let it fly") and not is_on(tab, "Show the rock") and not is_on(tab, "Show the way")
 
   tab.click("Logbook")
   enter(tab, "9999")

@@ -13,10 +13,11 @@ import ./nest
 import ./ripples
 import ./stage { Stage }
 import ./swiftlet
+import ./way
 
-// `uncovered` is the share of the canvas's height, from the top, in which nothing hides the
-// picture.
-pub fn draw(canvas: HTMLCanvasElement, game: Game, uncovered: F32) {
+// `line` is the hint's. `uncovered` is the share of the canvas's height, from the top, in which
+// nothing hides the picture.
+pub fn draw(canvas: HTMLCanvasElement, game: Game, line: [Vec2], uncovered: F32) {
   var frame = g.Frame.new(canvas)
   world = game.world
   view = game.view()
@@ -26,6 +27,7 @@ pub fn draw(canvas: HTMLCanvasElement, game: Game, uncovered: F32) {
   scene = frame.render_to_texture(frame.width, frame.height, transparent, (edit pass) => {
     pass.camera = view
     draw_cave(edit pass, game, fields, inks, stage)
+    way.draw(edit pass, line, stage)
     nest.draw(edit pass, world, stage, uncovered)
     moth_lights.draw(edit pass, world.moths, game.lamp > 0.5 or world.daylight() > 300, stage)
     goal.draw(edit pass, world, stage)

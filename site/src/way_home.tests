@@ -1,0 +1,190 @@
+// The line to the nest, as it's seen on the page.
+import shading { Vec2, vec2 }
+import test_tabs { BrowserTab, becomes_true, css, wait }
+import ./app { FirstCave }
+import ./carving { Sketch }
+import ./game { Game, Settings }
+import ./test_caves { Box, cell, hall, short_wall, sketch_of }
+import ./test_pages {
+  PlainRoom, figures, hue_at, hunt_in_room, is_on, look, open_cave, open_window, play, reload,
+}
+
+with test_tabs
+
+const guided = Settings { flies_itself: false }
+const start: Vec2 = vec2(130.5, 130.5)
+const nest: Vec2 = vec2(170.5, 130.5)
+
+// Close to the bird, it has two pixels to a cell.
+const window: Vec2 = vec2(432, 270)
+
+data WalledRoom {}
+
+WalledRoom is FirstCave {
+  fn sketch(self) -> Sketch? {
+    Sketch { ..sketch_of([hall], pillars: [short_wall]), nest: cell(170, 130) }
+  }
+}
+
+// The page, and a twin of its game that says where the camera is.
+fn open_hunt() -> (BrowserTab, Game) {
+  tab = open_window(432, 270)
+  wait(50ms)
+  tab.press("h")
+  var twin = Game(1, sketch: FirstCave.sketch())
+  twin.start_hunt()
+  (tab, twin)
+}
+
+fn pixel_of(twin: Game, place: Vec2) -> Vec2 {
+  (place - twin.view().top_left) / twin.view().size * window
+}
+
+// The places that are white, from west to east, apart from the bird and the nest.
+fn chalk(tab: BrowserTab, twin: Game) -> List<Vec2> {
+  (first, last) = (pixel_of(twin, vec2(120, 94)), pixel_of(twin, vec2(180, 150)))
+  var places = List<Vec2>()
+  for x in first.x.to_int_clamped(0, 432)..last.x.to_int_clamped(0, 432) {
+    for y in first.y.to_int_clamped(0, 270)..last.y.to_int_clamped(0, 270) {
+      place = twin.view().top_left + (vec2(F32(x), F32(y)) + 0.5) / window * twin.view().size
+      if (place - twin.world.bird.place).length() < 7 or (place - nest).length() < 7 { continue }
+      if hue_at(tab, F64(x), F64(y)) == :white { places.push(place) }
+    }
+  }
+
+  places
+}
+
+// They're in separate dots, of which none is missing from the bird to the nest. This returns the
+// line's length.
+fn expect_dotted_line(twin: Game, places: [Vec2]) -> ignorable F32 {
+  pixel = twin.view().size.x / window.x
+  var dots = List<Vec2>()
+  for place in places {
+    if dots.all(dot => (dot - place).length() > 4 * pixel) { dots.push(place) }
+  }
+
+  expect dots.size >= 2 and places.size <= dots.size * 8
+  var at = twin.world.bird.place, length: F32 = 0, longest_gap = 7 + 11 * pixel
+  while dots.min_by(dot => (dot - at).length()) is some(next) {
+    expect (next - at).length() < longest_gap
+    (at, length, longest_gap) = (next, length + (next - at).length(), 11 * pixel)
+    dots.retain(dot => dot != at)
+  }
+
+  expect (nest - at).length() < 7 + 11 * pixel
+  length + (nest - at).length()
+}
+
+test "W draws a straight, dotted line across an open room, costs nothing, and takes it away again"
+    with FirstCave = PlainRoom {} {
+  set_time_limit(8m)
+  var (tab, twin) = open_hunt()
+  play(tab, edit twin, 180, settings: guided)
+  expect chalk(tab, twin).is_empty() and not is_on(tab, "Show the way")
+
+  tab.press("w")
+  play(tab, edit twin, 60, settings: guided)
+  line = chalk(tab, twin)
+  expect_dotted_line(twin, line)
+  expect line.all(place => (place.y - start.y).abs() < 1)
+  expect hue_at(tab, 216.0, 135.0) == :white and figures(tab)[1] == "11 clicks left"
+
+  tab.press("w")
+  look(tab)
+  expect chalk(tab, twin).is_empty()
+}
+
+test "the line passes a wall that has been heard" with FirstCave = WalledRoom {} {
+  set_time_limit(8m)
+  var (tab, twin) = open_hunt()
+  play(tab, edit twin, 120, settings: guided)
+
+  // The wall's own arc may still be white hot.
+  before = chalk(tab, twin)
+  tab.press("w")
+  play(tab, edit twin, 3, settings: guided)
+  line = chalk(tab, twin).filter(place => not before.has(place))
+  expect expect_dotted_line(twin, line) < 70
+  expect line.all(place => short_wall.distance(place) > 4)
+}
+
+test "the line follows the bird, and is plain to see in the whole cave"
+    with FirstCave = PlainRoom {} {
+  set_time_limit(8m)
+  var (tab, twin) = open_hunt()
+  tab.press("w")
+  tab.finger_down(css("canvas"), 216.0, 75.0)
+  tab.finger_up()
+  twin.point(vec2(216, 75) / window)
+  play(tab, edit twin, 360, settings: guided)
+  expect (twin.world.bird.place - vec2(130.5, 100.5)).length() < 0.1
+  line = chalk(tab, twin)
+  expect expect_dotted_line(twin, line) < 60
+  expect line.all(place => (place - start).length() > 10)
+
+  tab.press("m")
+  play(tab, edit twin, 100, settings: Settings { ..guided, shows_whole_cave: true })
+  expect twin.view().size.x > 448
+  expect_dotted_line(twin, chalk(tab, twin))
+}
+
+test "a hunt with the line still counts, and the line is gone until the next one"
+    with FirstCave = PlainRoom {} {
+  set_time_limit(8m)
+  var (tab, twin) = open_hunt()
+  tab.press("w")
+  hunt_in_room(tab)
+  expect tab.texts(css(".caption p"))
+    == ["0 moths, 1 click, 0 knocks, 2 seconds 0% of the walls charted. New best"]
+
+  // Back at the start, there'd be room for a line. The camera has pulled back by then.
+  twin.point(vec2(296, 135) / window)
+  while twin.world.homecoming is none { twin.advance(1.0 / 60.0, guided) }
+  play(tab, edit twin, 200, settings: guided)
+  back = pixel_of(twin, start)
+  tab.finger_down(css("canvas"), F64(back.x), F64(back.y))
+  tab.finger_up()
+  twin.point(back / window)
+  play(tab, edit twin, 300, settings: guided)
+  expect chalk(tab, twin).is_empty() and is_on(tab, "Show the way")
+
+  tab.click("Hunt again")
+  twin.start_hunt()
+  play(tab, edit twin, 60, settings: guided)
+  expect_dotted_line(twin, chalk(tab, twin))
+}
+
+test "left alone with the line on, the bird flies as it always has, and a reload turns it off" {
+  set_time_limit(20m)
+  tab = open_cave()
+  tab.press("w")
+  tab.set_frame_rate(20)
+  wait(87650ms)
+  expect not tab.is_visible("Fly on")
+
+  // The last click's echoes go on arriving, so the arcs are counted in the frame when it gets home.
+  tab.set_frame_rate(60)
+  for _ in 0..12 {
+    if not tab.is_visible("Fly on") { wait(1s / 60) }
+  }
+
+  expect tab.texts(css("strong")) == ["Home, with 12 moths and 61% of the walls charted."]
+  expect figures(tab)[..3] == ["Cave 1", "71 clicks", "514 arcs"]
+
+  tab.set_frame_rate(20)
+  expect becomes_true(13s, () => figures(tab)[0] == "Cave 2")
+  expect is_on(tab, "Show the way")
+  reload(tab)
+  expect not is_on(tab, "Show the way")
+}
+
+test "W does nothing while the help is open" {
+  set_time_limit(8m)
+  tab = open_cave()
+  tab.click("Help")
+  tab.press("w")
+  tab.click("Close")
+  wait(50ms)
+  expect not is_on(tab, "Show the way")
+}
