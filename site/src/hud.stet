@@ -224,6 +224,10 @@ pub view Help() {
         <span class="moth">"moths"</span>
         " for the chicks. Reach the nest, and you'll see how true your map was."
       </p>
+      <p>
+        <Icon name={icons.route}/>
+        " Lost? “Show the way” draws a dotted line from the bird to the nest. It bends round the rock that the bird has heard or touched, and takes the dark for open, so click as you go. It never steers or costs a click, and a hunt still counts."
+      </p>
       <h3>"Hunting"</h3>
       <p>
         <Icon name={icons.crosshair}/>

@@ -4,7 +4,8 @@ import test_tabs { BoundingBox, BrowserTab, becomes_true, css, open_blank_tab, w
 import ./app { FirstCave }
 import ./camera { Camera }
 import ./test_pages {
-  PlainRoom, covers, figures, hunt_in_room, is_inside, press_east, save_best, windows,
+  PlainRoom, covers, figures, hue_at, hunt_in_room, is_inside, is_on, look, press_east, save_best,
+  windows,
 }
 
 with test_tabs
@@ -82,6 +83,32 @@ test "touch alone begins a hunt, clicks, steers, and chooses the last of 50 cave
   tab.tap("Cave 9950")
   wait(100ms)
   expect figures(tab)[..2] == ["Cave 9950", "11 clicks left"]
+}
+
+// Whether there's any white on the way to the plain room's nest, from 10 to 30 cells east of the
+// bird.
+fn shows_line(tab: BrowserTab, window: Vec2) -> Bool {
+  tab.set_frame_rate(60)
+  wait(50ms)
+  look(tab)
+  cell_size = F64((window.x * window.y / (216 * 135)).sqrt())
+  List
+    .filled_by(80, k => F64(window.x) / 2 + (10 + F64(k) / 4) * cell_size)
+    .any(x => hue_at(tab, x, F64(window.y) / 2) == :white)
+}
+
+test "touch alone begins a hunt, and turns the line on and off" with FirstCave = PlainRoom {} {
+  set_time_limit(12m)
+  window = size_of([(320, 480), (390, 844), (844, 390)][each(0..3)])
+  tab = open_phone(window)
+  tab.tap("Hunt")
+  wait(3s)
+  for is_shown in [true, false] {
+    tab.tap("Show the way")
+    expect is_on(tab, "Show the way") == is_shown and shows_line(tab, window) == is_shown
+    expect figures(tab)[1] == "11 clicks left"
+    expect_bird_clear(tab, window)
+  }
 }
 
 test "in a window of any usual shape, a hunt's words and buttons fit, and leave the bird clear"

@@ -179,10 +179,11 @@ test "left alone with the line on, the bird flies as it always has, and a reload
   expect not is_on(tab, "Show the way")
 }
 
-test "W does nothing while the help is open" {
+test "the help explains the line, and W does nothing while it's open" {
   set_time_limit(8m)
   tab = open_cave()
   tab.click("Help")
+  expect tab.has_text(css("dialog"), "“Show the way” draws a dotted line from the bird to the nest.")
   tab.press("w")
   tab.click("Close")
   wait(50ms)
