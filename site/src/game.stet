@@ -36,6 +36,10 @@ pub type Game {
     @number == numbering.after(old @number)
       or (@number == old @number and @world.chart.has_kept(old @world.chart))
   }
+  // A visit is to one cave, so what was worked out for it is never taken for another's.
+  claim every method {
+    @visit > old @visit or (@visit == old @visit and identical(@world.layout, old @world.layout))
+  }
 
 // The cave is carved from its number, unless there's a sketch of it.
 pub fn Game.new(number: CaveNumber, take sketch: Sketch? = none) -> Game {

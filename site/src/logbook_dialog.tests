@@ -27,7 +27,9 @@ test "only a cave's number is taken, and the cave waits meanwhile" {
   tab.press("escape")
   wait(50ms)
   expect figures(tab) == before and trace_of(tab) != traced
-  expect is_on(tab, "Let it fly") and not is_on(tab, "Show the rock") and not is_on(tab, "Show the way")
+  expect is_on(tab, "Let it fly")
+    and not is_on(tab, "Show the rock")
+    and not is_on(tab, "Show the way")
 
   tab.click("Logbook")
   enter(tab, "9999")

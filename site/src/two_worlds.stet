@@ -30,6 +30,37 @@ pub proof fn only_what_is_felt_is_painted(one: World, other: World) {
   }
 }
 
+spec fn know_the_same(one: World, other: World) -> Bool {
+  remember_the_same(one, other)
+    and identical(one.pilot, other.pilot)
+    and identical(one.bird, other.bird)
+    and one.layout.nest == other.layout.nest
+}
+
+// Whatever the caves and their moths are like, birds that know the same are shown the same way.
+pub proof fn only_what_is_known_is_shown(one: World, other: World) {
+  require know_the_same(one, other)
+  claim identical(one.bends_to_nest(), other.bends_to_nest())
+}
+
+// Birds go on knowing the same while they fly alike, and touch and feel the same. One that flies
+// by itself chases moths, so then those have to be alike too.
+pub proof fn only_what_is_felt_is_known(one: World, other: World) {
+  require know_the_same(one, other) and one.clicks == other.clicks
+  require one.is_guided == other.is_guided and identical(one.goal, other.goal)
+  require one.is_guided or identical(one.moths, other.moths)
+  require (one.homecoming is none) == (other.homecoming is none)
+  require one.air.cave.room_under(one.bird.perch) == other.air.cave.room_under(one.bird.perch)
+  claim if stepped(one) is some(a) and stepped(other) is some(b) {
+    perch = a.bird.perch
+    if a.clicks == b.clicks
+        and one.air.feel(perch) == other.air.feel(perch)
+        and a.air.feel(perch) == b.air.feel(perch) {
+      know_the_same(a, b)
+    }
+  }
+}
+
 // ## Caves that differ only beyond unbroken rock
 
 // All that's within reach of the start is the same. The rest may be anything.
@@ -85,6 +116,11 @@ pub proof fn stay_twins(one: World, other: World, move: Move) {
 
   twins_step(one, other)
   twins_click(one, other)
+}
+
+pub proof fn twins_are_shown_the_same_way(one: World, other: World) {
+  require are_twins(one, other)
+  claim identical(one.bends_to_nest(), other.bends_to_nest())
 }
 
 // ## The proof, for each phase of a step

@@ -183,7 +183,10 @@ test "the help explains the line, and W does nothing while it's open" {
   set_time_limit(8m)
   tab = open_cave()
   tab.click("Help")
-  expect tab.has_text(css("dialog"), "“Show the way” draws a dotted line from the bird to the nest.")
+  expect tab.has_text(
+    css("dialog"),
+    "“Show the way” draws a dotted line from the bird to the nest.",
+  )
   tab.press("w")
   tab.click("Close")
   wait(50ms)
