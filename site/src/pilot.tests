@@ -56,6 +56,30 @@ test "its way bends for rock that it has brushed against, unless that's behind i
   expect pilot.bends(Chart(), start + vec2(40, 0), goal).is_empty()
 }
 
+test "its way winds through a maze that fills the grid, and crosses none of its walls" {
+  set_time_limit(2m)
+
+  // The walls are 32 cells apart, and are open at the top and the bottom in turn.
+  var pilot = Pilot()
+  for wall in 1..14 {
+    for y in 0..224 by 2 {
+      for _ in 0..3 {
+        pilot.bump(vec2(F32(wall * 32), F32(y + wall % 2 * 32)), Vec2.zero())
+      }
+    }
+  }
+
+  (from, to) = (vec2(5, 250), vec2(443, 250))
+  dots = route.dots([from] + pilot.bends(Chart(), from, to) + [to], 1)
+  expect dots.size > 2500
+  for dot in dots {
+    wall = (dot.x / 32).round().to_int() else never
+    if 0 < wall < 14 and (dot.x - F32(wall * 32)).abs() < 4 {
+      expect if wall % 2 == 1 { dot.y < 28 } else { dot.y > 226 }
+    }
+  }
+}
+
 // It flies by touch alone, and thinks again three times a second, as it does in a world.
 fn arrives(cave: Cave, from: Cell, to: Vec2) -> Bool {
   chart = Chart()

@@ -189,6 +189,7 @@ fn expect_sound(world: World) {
   // The earliest echo has gone 8.2 cells, and the bird may have moved two cells each way meanwhile.
   expect world.chart.arcs.all(arc => 3.8 < arc.radius < 50 and 0 < arc.strength <= 1)
   expect world.chart.clearness.all(clearness => 0 <= clearness <= 1)
+  expect world.bends_to_nest().all(bend => 0 < bend.x < grid.width and 0 < bend.y < grid.height)
 }
 
 // A drag can go on far outside the window.
