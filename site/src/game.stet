@@ -64,6 +64,7 @@ pub fn Game.click(edit self) { @world.ask_for_click() }
 
 pub fn Game.go_to(edit self, number: CaveNumber) {
   claim @number == number and @world.chart.arcs.is_empty()
+  claim @visit > old @visit
 
   // From a hunt, finished or not, it's a hunt. From free play, it's free play.
   claim if old @world.hunt is none { @world.hunt is none } else { @world.is_hunting() }
@@ -75,6 +76,7 @@ pub fn Game.next_cave(edit self) { @go_to(numbering.after(@number)) }
 
 pub fn Game.start_hunt(edit self) {
   claim @number == old @number and @world.chart.arcs.is_empty() and @world.is_hunting()
+  claim @visit > old @visit
 
   @begin(@number, copy @world.layout, is_hunt: true)
 }
