@@ -139,3 +139,49 @@ test "in a window of any usual shape, a hunt's words and buttons fit, and leave 
       < tab.bounding_box(css(".caption")).y
   }
 }
+
+// ## Zooming
+
+// Puts two fingers down this far apart, on the middle of the target, and spreads them. They stay
+// down, since a test's zoom ends when they lift.
+fn spread(tab: BrowserTab, target: Str, from: F64, to: F64) {
+  box = tab.bounding_box(target)
+  (x, y) = (box.width / 2, box.height / 2)
+  tab.finger_down(target, x - from / 2, y)
+  tab.finger_down(target, x + from / 2, y, finger: 2)
+  tab.finger_move(target, x - to / 2, y)
+  tab.finger_move(target, x + to / 2, y, finger: 2)
+  wait(100ms)
+}
+
+fn lift_both(tab: BrowserTab) {
+  for finger in [1, 2] { tab.finger_up(finger: finger) }
+  wait(100ms)
+}
+
+test "a pinch on the logbook or the help leaves every button in view, and one finger still scrolls" {
+  set_time_limit(12m)
+  window = vec2(390, 844)
+  tab = open_phone(window)
+  for cave in 1..=50 { save_best(tab, cave * 199, 14, 40, 10, 300) }
+  tab.tap("Hunt")
+  for (panel, text, piece) in [
+    ("Logbook", ".bests", ".row-link"), ("Help", ".instructions", "h3"),
+  ] {
+    tab.tap(panel)
+    wait(500ms)
+    spread(tab, css(text), from: 100, to: 180)
+    expect_to_fit(tab, "nav button, .clicker", window)
+    lift_both(tab)
+
+    before = tab.bounding_boxes(css(piece))[0]
+    tab.finger_down(css(text), 150.0, 300.0)
+    tab.finger_move(css(text), 150.0, 100.0)
+    tab.finger_up()
+    expect tab.bounding_boxes(css(piece))[0].y < before.y - 100
+
+    tab.tap("Close")
+    expect tab.count(css("nav button, .clicker")) == 10 and figures(tab)[0] == "Cave 1"
+    expect_to_fit(tab, "nav button, .clicker", window)
+  }
+}
