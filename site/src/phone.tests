@@ -185,3 +185,33 @@ test "a pinch on the logbook or the help leaves every button in view, and one fi
     expect_to_fit(tab, "nav button, .clicker", window)
   }
 }
+
+test "no pinch moves the page, whatever it begins on" {
+  set_time_limit(12m)
+  window = size_of(phones[each(0, 1)])
+  tab = open_phone(window)
+  save_best(tab, 7, 14, 40, 10, 300)
+  page = tab.bounding_box(css("main"))
+  for (key, parts) in [
+    ("f", "main > *, button"),
+    ("h", ".clicker"),
+    ("l", "dialog > *, td, input"),
+    ("?", "dialog > *"),
+  ] {
+    tab.press(key)
+    wait(500ms)
+
+    // The last of these is outside any dialog.
+    for box in tab.bounding_boxes(css(parts)) + [BoundingBox { ..page, width: 12, height: 12 }] {
+      (x, y) = (box.x + box.width / 2, box.y + box.height / 2)
+      tab.finger_down(css("main"), x - 4, y)
+      tab.finger_down(css("main"), x + 4, y, finger: 2)
+      tab.finger_move(css("main"), page.width - x, page.height - y + 3, finger: 2)
+      tab.finger_move(css("main"), page.width - 2, 2.0, finger: 2)
+      expect tab.bounding_box(css("main")) == page
+      tab.cancel_touch()
+    }
+
+    tab.press("escape")
+  }
+}
