@@ -4,6 +4,9 @@
 
 :root { color-scheme: dark; --font-heading: "Iowan Old Style", Palatino, Georgia, serif; }
 html, body { height: 100%; overflow: hidden; background: #04060d; }
+
+/* A finger may scroll, but nothing zooms, since a pinch on the cave steers and couldn't undo it. */
+* { touch-action: pan-x pan-y; }
 canvas { position: fixed; inset: 0; width: 100%; height: 100%; touch-action: none; cursor: crosshair; }
 
 /* The words lie around the edges, and let the pointer through to the cave. */

@@ -201,13 +201,14 @@ test "no pinch moves the page, whatever it begins on" {
     tab.press(key)
     wait(500ms)
 
-    // The last of these is outside any dialog.
+    // Fingers are placed from the corner of what's in front. The last pinch is outside any dialog.
+    front = css(if tab.count(css("dialog")) == 1 { "dialog" } else { "main" })
+    corner = tab.bounding_box(front)
     for box in tab.bounding_boxes(css(parts)) + [BoundingBox { ..page, width: 12, height: 12 }] {
-      (x, y) = (box.x + box.width / 2, box.y + box.height / 2)
-      tab.finger_down(css("main"), x - 4, y)
-      tab.finger_down(css("main"), x + 4, y, finger: 2)
-      tab.finger_move(css("main"), page.width - x, page.height - y + 3, finger: 2)
-      tab.finger_move(css("main"), page.width - 2, 2.0, finger: 2)
+      (x, y) = (box.x + box.width / 2 - corner.x, box.y + box.height / 2 - corner.y)
+      tab.finger_down(front, x - 4, y)
+      tab.finger_down(front, x + 4, y, finger: 2)
+      tab.finger_move(front, page.width - 2 - corner.x, 2 - corner.y, finger: 2)
       expect tab.bounding_box(css("main")) == page
       tab.cancel_touch()
     }
