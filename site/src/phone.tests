@@ -216,3 +216,61 @@ test "no pinch moves the page, whatever it begins on" {
     tab.press("escape")
   }
 }
+
+// ## A second finger
+
+fn tap_with_second_finger(tab: BrowserTab, button: Str) {
+  box = tab.bounding_box(button)
+  tab.finger_down(button, box.width / 2, box.height / 2, finger: 2)
+  wait(100ms)
+  tab.finger_up(finger: 2)
+  wait(100ms)
+}
+
+// Whether the ring that marks the bird's goal is round this pixel. Its radius is two cells.
+fn shows_goal(tab: BrowserTab, x: F64, y: F64) -> Bool {
+  tab.set_frame_rate(60)
+  wait(50ms)
+  look(tab)
+  tab.set_frame_rate(20)
+  List.filled_by(9, k => x + F64(k)).any(near => hue_at(tab, near, y) is :white | :gray)
+}
+
+test "while one finger steers, another works the buttons, and doesn't steer or click" {
+  set_time_limit(12m)
+  tab = open_phone(vec2(390, 844))
+  tab.tap("Hunt")
+  wait(3s)
+  tab.finger_down(css("canvas"), 195.0, 422.0)
+  tools = ["Slow motion", "Show the way", "Whole cave"]
+  for tool in tools { tap_with_second_finger(tab, tool) }
+  expect tools.all(tool => is_on(tab, tool)) and figures(tab)[1] == "11 clicks left"
+
+  expect not shows_goal(tab, 300.0, 480.0)
+  tab.finger_move(css("canvas"), 300.0, 480.0)
+  expect shows_goal(tab, 300.0, 480.0)
+
+  tap_with_second_finger(tab, "Slow motion")
+  expect not is_on(tab, "Slow motion") and shows_goal(tab, 300.0, 480.0)
+  tap_with_second_finger(tab, "Logbook")
+  tab.finger_up()
+  wait(1s)
+  expect tab.is_visible("Your best hunts")
+}
+
+test "with no finger on the cave, a tap, a click of the mouse and Enter each count once" {
+  set_time_limit(12m)
+  tab = open_phone(vec2(390, 844))
+  for way in ["tap", "mouse", "enter"] {
+    for is_slow in [true, false] {
+      match way {
+        "tap" => tab.tap("Slow motion")
+        "mouse" => tab.click("Slow motion")
+        else => tab.press_in("Slow motion", "enter")
+      }
+
+      wait(500ms)
+      expect is_on(tab, "Slow motion") == is_slow
+    }
+  }
+}
