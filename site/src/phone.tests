@@ -3,6 +3,7 @@ import shading { Vec2, vec2 }
 import test_tabs { BoundingBox, BrowserTab, becomes_true, css, open_blank_tab, wait }
 import ./app { FirstCave }
 import ./camera { Camera }
+import ./hud
 import ./test_pages {
   PlainRoom, covers, figures, hue_at, hunt_in_room, is_inside, is_on, look, press_east, save_best,
   windows,
@@ -12,8 +13,8 @@ with test_tabs
 
 const phones = [(390, 844), (844, 390)]
 
-fn open_phone(window: Vec2) -> BrowserTab {
-  tab = open_blank_tab()
+fn open_phone(window: Vec2, browser: Str = "tab") -> BrowserTab {
+  tab = open_blank_tab(browser: browser)
   tab.add_gpu()
   tab.add_touch_screen()
   resize(tab, window)
@@ -219,9 +220,13 @@ test "no pinch moves the page, whatever it begins on" {
 
 // ## A second finger
 
-fn tap_with_second_finger(tab: BrowserTab, button: Str) {
+fn hold_second_finger(tab: BrowserTab, button: Str) {
   box = tab.bounding_box(button)
   tab.finger_down(button, box.width / 2, box.height / 2, finger: 2)
+}
+
+fn tap_with_second_finger(tab: BrowserTab, button: Str) {
+  hold_second_finger(tab, button)
   wait(100ms)
   tab.finger_up(finger: 2)
   wait(100ms)
@@ -272,5 +277,91 @@ test "with no finger on the cave, a tap, a click of the mouse and Enter each cou
       wait(500ms)
       expect is_on(tab, "Slow motion") == is_slow
     }
+  }
+}
+
+fn tap_cave(tab: BrowserTab, keeps_finger_down: Bool) {
+  tab.finger_down(css("canvas"), 195.0, 422.0)
+  wait(50ms)
+  if not keeps_finger_down { tab.finger_up() }
+}
+
+// What the buttons can change.
+fn state_of(tab: BrowserTab) -> List<Text> {
+  hud.commands.map(command => command.label).filter(label => {
+    tab.count(css("nav [aria-label='{label}'][aria-pressed='true']")) == 1
+  })
+    + figures(tab)[..1]
+    + tab.texts(css("h2, .trouble, .caption, main:has(.clicker) li.air"))
+}
+
+// The names of the buttons that are in front.
+fn buttons_in(tab: BrowserTab) -> List<Text> {
+  front = if tab.count(css("dialog")) == 1 { "dialog" } else { "main" }
+  tools = List.filled_by(tab.count(css("{front} nav button")), k => {
+    tab.name_of(css("nav button:nth-child({k + 1})"))
+  })
+
+  tools + tab.texts(css("{front} button:not(nav button, .row-link)"))
+}
+
+// From a page that has just loaded, these buttons are tapped in turn while one finger stays down.
+data Round { buttons: List<Text>, is_hunt: Bool = false, is_home: Bool = false }
+
+const rounds: List<Round> = [
+  Round {
+    buttons: ["Try a hunt", "Click", "Show the way", "Slow motion", "Show the rock", "Hunt"],
+  },
+  Round { buttons: ["Let it fly", "Whole cave", "Next cave", "Help", "Close"], is_hunt: true },
+  Round { buttons: ["Logbook", "Go", "Close", "Logbook", "Cave 7"] },
+  Round { buttons: ["Try a hunt"], is_home: true },
+  Round { buttons: ["Fly on"], is_home: true },
+  Round { buttons: ["Hunt again"], is_hunt: true, is_home: true },
+  Round { buttons: ["Fly on"], is_hunt: true, is_home: true },
+]
+
+test "every button does just the same for a second finger as for a finger that's alone"
+    with FirstCave = PlainRoom {} {
+  set_time_limit(20m)
+  var seen = Set<Text>()
+  for k, round in rounds {
+    alone = open_phone(vec2(390, 844), browser: "alone {k}")
+    second = open_phone(vec2(390, 844), browser: "second {k}")
+    for tab in [alone, second] {
+      save_best(tab, 7, 14, 40, 10, 300)
+      tab.press(if round.is_hunt { "h" } else { "f" })
+      if round.is_home { press_east(tab, 40) }
+    }
+
+    wait(if round.is_home { 3s } else { 500ms })
+    tap_cave(alone, keeps_finger_down: false)
+    tap_cave(second, keeps_finger_down: true)
+    for button in round.buttons {
+      for name in buttons_in(alone) { seen.add(name) }
+      before = state_of(alone)
+      for tab in [alone, second] { hold_second_finger(tab, button) }
+      wait(400ms)
+      for tab in [alone, second] { tab.finger_up(finger: 2) }
+      wait(400ms)
+      expect state_of(second) == state_of(alone) and state_of(alone) != before
+    }
+
+    second.finger_up()
+    for tab in [alone, second] { tab.close() }
+  }
+
+  expect seen.all(name => rounds.any(round => round.buttons.has(name)))
+}
+
+test "the finger on the cave goes on steering after a tap on any button that opens nothing" {
+  set_time_limit(12m)
+  tab = open_phone(vec2(390, 844))
+  tap_cave(tab, keeps_finger_down: true)
+  for k, command in hud.commands.filter(command => command.id is not (:click | :logbook | :help)) {
+    tap_with_second_finger(tab, command.label)
+    (x, y) = (60.0 + F64(k % 2) * 270, 250.0)
+    expect not shows_goal(tab, x, y)
+    tab.finger_move(css("canvas"), x, y)
+    expect shows_goal(tab, x, y)
   }
 }
