@@ -61,7 +61,10 @@ task play {
     if controls.panel is none {
       visit = game.visit
       controls.pass_on(edit game)
-      if game.advance(seconds, controls.settings) is some(entry) { saved.write_down(entry) }
+      if game.advance(seconds, controls.settings_in_force()) is some(entry) {
+        saved.write_down(entry)
+      }
+
       if game.visit != visit { saved.note_cave(game.number) }
     }
 

@@ -31,6 +31,7 @@ pub var shows_way = false
 
 var pressed = Pointers()
 var is_new_press = false
+var steers_until_lifted = false
 var held_keys = Set<Text>()
 var has_new_key_since_panel = true
 var wants_click = false
@@ -58,6 +59,16 @@ pub fn run(action: Action) {
     :logbook => show(:logbook)
     :help => show(:help)
   }
+}
+
+// A finger that's on the cave goes on steering, so "Let it fly" then waits for it to be lifted.
+pub fn use_tool(action: Action) {
+  run(action)
+  if action == :fly_itself { @steers_until_lifted = true }
+}
+
+pub fn settings_in_force() -> Settings {
+  Settings { ..@settings, flies_itself: @settings.flies_itself and not @steers_until_lifted }
 }
 
 pub fn go_to(number: CaveNumber) {
@@ -141,7 +152,7 @@ pub fn pass_on(edit game: Game) {
   // In free play a press clicks too, unless that would spoil the echoes that are on their way.
   may_click = game.world.hunt is none and not game.world.ear.is_listening()
   if replace(edit @is_new_press, false) and may_click { game.click() }
-  if @pressed.take_aim() is some(at) { game.point(at) }
+  if @pressed.take_aim() is some(at) { game.point(at) } else { @steers_until_lifted = false }
 
   var push = Vec2.zero()
   for key in @held_keys { push += direction_of(key) else Vec2.zero() }

@@ -3,6 +3,7 @@ import icons { Icon }
 import page
 import widgets/dialog
 import widgets/shortcuts { Command }
+import ./buttons { Button }
 import ./controls { Action }
 import ./ear { listening_ticks }
 import ./hunt { Score, clicks_per_moth, first_clicks }
@@ -67,20 +68,20 @@ pub view Toolbar() {
 view Tool(action: Action, children: view(), is_on: Bool? = none) {
   command = commands.first_where(each => each.id == action) else return
 
-  <button
+  <Button
     class="ghost icon"
     aria-label={command.label}
     aria-pressed={is_on}
     data-tip={command.label}
     data-tip-keys={command.keys.upper_ascii()}
-    on.click={controls.run(action)}
+    on.press={controls.use_tool(action)}
   >
     children()
-  </button>
+  </Button>
 }
 
-// It acts as it's pressed, since a browser sends no click for a finger while another is steering.
-// A click that no pointer made comes from the keyboard.
+// Unlike a `Button`, it acts as soon as it's pressed, by any finger. A click that no pointer made
+// comes from the keyboard.
 pub view ClickButton(clicks_left: Int) {
   <button
     class="clicker"
@@ -159,7 +160,7 @@ pub view Caption(report: Report) {
 
 view Invitation() {
   " "
-  <button class="link" on.click={controls.run(:hunt)}>"Try a hunt"</button>
+  <Button class="link" on.press={controls.run(:hunt)}>"Try a hunt"</Button>
 }
 
 view Home(homecoming: Homecoming, has_given_up: Bool) {
@@ -174,7 +175,7 @@ view Home(homecoming: Homecoming, has_given_up: Bool) {
     }
     <Invitation/>
   </p>
-  <button class="primary" on.click={controls.run(:next_cave)}>"Fly on"</button>
+  <Button class="primary" on.press={controls.run(:next_cave)}>"Fly on"</Button>
 }
 
 view HuntResult(cave: CaveNumber, score: Score, percent_charted: Int) {
@@ -188,8 +189,8 @@ view HuntResult(cave: CaveNumber, score: Score, percent_charted: Int) {
     }
   </p>
   <div class="choices">
-    <button on.click={controls.run(:hunt)}>"Hunt again"</button>
-    <button class="primary" on.click={controls.run(:next_cave)}>"Fly on"</button>
+    <Button on.press={controls.run(:hunt)}>"Hunt again"</Button>
+    <Button class="primary" on.press={controls.run(:next_cave)}>"Fly on"</Button>
   </div>
 }
 
@@ -244,6 +245,6 @@ pub view Help() {
       </p>
       <shortcuts.Sheet commands={commands}/>
     </div>
-    <footer><button class="primary" on.click={controls.close_panel()}>"Close"</button></footer>
+    <footer><Button class="primary" on.press={controls.close_panel()}>"Close"</Button></footer>
   </dialog.Dialog>
 }

@@ -1,6 +1,7 @@
 // The logbook as the player sees it: each cave's best, and a way to any cave.
 import extra/data_table { column }
 import widgets/dialog
+import ./buttons { Button }
 import ./controls
 import ./numbering { last_cave }
 import ./saved
@@ -19,7 +20,7 @@ pub view LogbookDialog() {
     <Bests/>
     <footer>
       <CaveChooser/>
-      <button on.click={controls.close_panel()}>"Close"</button>
+      <Button on.press={controls.close_panel()}>"Close"</Button>
     </footer>
   </dialog.Dialog>
 }
@@ -47,13 +48,13 @@ view Bests() {
   >
     view cell(entry, field) {
       if field == "cave" {
-        <button
+        <Button
           class="link row-link"
           aria-label="Cave {entry.cave}"
-          on.click={controls.go_to(entry.cave)}
+          on.press={controls.go_to(entry.cave)}
         >
           "{entry.cave}"
-        </button>
+        </Button>
       } else {
         "{@table.cell_text(entry, field)}"
       }
@@ -83,7 +84,7 @@ view CaveChooser() {
       value={edit @typed}
       on.input={@is_refused = false}
     />
-    <button class="primary">"Go"</button>
+    <Button class="primary" on.press={go()}>"Go"</Button>
     if @is_refused {
       <p class="trouble" role="alert">"Enter a whole number from 1 to {last_cave}."</p>
     }

@@ -238,7 +238,9 @@ fn shows_goal(tab: BrowserTab, x: F64, y: F64) -> Bool {
   wait(50ms)
   look(tab)
   tab.set_frame_rate(20)
-  List.filled_by(9, k => x + F64(k)).any(near => hue_at(tab, near, y) is :white | :gray)
+  List
+    .filled_by(9, k => tab.color_at(css("canvas"), x + F64(k), y))
+    .any(pixel => min(min(pixel.r, pixel.g), pixel.b) > 110)
 }
 
 test "while one finger steers, another works the buttons, and doesn't steer or click" {
@@ -364,4 +366,41 @@ test "the finger on the cave goes on steering after a tap on any button that ope
     tab.finger_move(css("canvas"), x, y)
     expect shows_goal(tab, x, y)
   }
+}
+
+test "“Let it fly” is on at a second finger's tap, and takes over once the first is lifted" {
+  set_time_limit(12m)
+  tab = open_phone(vec2(390, 844))
+  tab.tap("Hunt")
+  tab.finger_down(css("canvas"), 60.0, 250.0)
+  tap_with_second_finger(tab, "Let it fly")
+  expect is_on(tab, "Let it fly") and not tab.is_visible("Click") and shows_goal(tab, 60.0, 250.0)
+  tab.finger_up()
+  expect not shows_goal(tab, 60.0, 250.0) and is_on(tab, "Let it fly")
+}
+
+test "a tap counts whichever finger came first, but a slide or a pinch presses nothing" {
+  set_time_limit(12m)
+  tab = open_phone(vec2(390, 844))
+  save_best(tab, 7, 14, 40, 10, 300)
+  hold_second_finger(tab, "Slow motion")
+  tap_cave(tab, keeps_finger_down: false)
+  tab.finger_up(finger: 2)
+  wait(500ms)
+  expect is_on(tab, "Slow motion")
+
+  tap_cave(tab, keeps_finger_down: true)
+  hold_second_finger(tab, "Slow motion")
+  tab.finger_move("Slow motion", 20.0, -60.0, finger: 2)
+  lift_both(tab)
+  expect is_on(tab, "Slow motion")
+
+  // One of the pinching fingers stays still, on the cave's row.
+  tab.tap("Logbook")
+  wait(500ms)
+  hold_second_finger(tab, "Cave 7")
+  tab.finger_down("Cave 7", 100.0, 5.0)
+  tab.finger_move("Cave 7", 180.0, 5.0)
+  lift_both(tab)
+  expect tab.is_visible("Your best hunts") and figures(tab)[0] == "Cave 1"
 }
