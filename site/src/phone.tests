@@ -3,10 +3,11 @@ import shading { Vec2, vec2 }
 import test_tabs { BoundingBox, BrowserTab, becomes_true, css, open_blank_tab, wait }
 import ./app { FirstCave }
 import ./camera { Camera }
+import ./game { Game, Settings }
 import ./hud
 import ./test_pages {
-  PlainRoom, covers, figures, hue_at, hunt_in_room, is_inside, is_on, look, press_east, save_best,
-  windows,
+  PlainRoom, covers, figures, hue_at, hunt_in_room, is_inside, is_on, look, play, press_east,
+  save_best, windows,
 }
 
 with test_tabs
@@ -403,4 +404,39 @@ test "a tap counts whichever finger came first, but a slide or a pinch presses n
   tab.finger_move("Cave 7", 180.0, 5.0)
   lift_both(tab)
   expect tab.is_visible("Your best hunts") and figures(tab)[0] == "Cave 1"
+}
+
+// ## The whole cave
+
+// No panel, word or button is within 15 cells of the bird, which leaves room for its wings and the
+// first dots of its line. `twin` says where the page ought to have drawn it.
+fn expect_bird_in_plain_sight(tab: BrowserTab, twin: Game, window: Vec2) {
+  view = twin.view()
+  bird = (twin.world.bird.place - view.top_left) / view.size * window
+  expect hue_at(tab, F64(bird.x), F64(bird.y)) is :white | :red
+  for box in tab.bounding_boxes(css("header, nav, figure, .clicker, .caption")) {
+    expect not covers(box, bird, margin: F64(15 * window.y / view.size.y))
+  }
+}
+
+const whole_cave = Settings { flies_itself: false, shows_whole_cave: true }
+
+test "on a phone that's on its side, the whole cave shows the bird at cave 1's south wall" {
+  set_time_limit(12m)
+  window = vec2(844, 390)
+  tab = open_phone(window)
+  tab.set_frame_rate(60)
+  wait(50ms)
+  for button in ["Hunt", "Whole cave", "Show the way"] { tab.tap(button) }
+  var twin = Game(1)
+  twin.start_hunt()
+  twin.resize(window.x / window.y)
+  play(tab, edit twin, 120, settings: whole_cave)
+
+  tab.finger_down(css("canvas"), 230.0, 305.0)
+  tab.finger_up()
+  twin.point(vec2(230, 305) / window)
+  play(tab, edit twin, 360, settings: whole_cave)
+  expect twin.world.bird.place.y > 205 and figures(tab)[3] != "0 knocks"
+  expect_bird_in_plain_sight(tab, twin, window)
 }
