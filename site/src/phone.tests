@@ -3,8 +3,10 @@ import shading { Vec2, vec2 }
 import test_tabs { BoundingBox, BrowserTab, becomes_true, css, open_blank_tab, wait }
 import ./app { FirstCave }
 import ./camera { Camera }
+import ./carving { Sketch }
 import ./game { Game, Settings }
 import ./hud
+import ./test_caves { Box, cell, sketch_of }
 import ./test_pages {
   PlainRoom, covers, figures, hue_at, hunt_in_room, is_inside, is_on, look, play, press_east,
   save_best, windows,
@@ -413,7 +415,9 @@ test "a tap counts whichever finger came first, but a slide or a pinch presses n
 fn expect_bird_in_plain_sight(tab: BrowserTab, twin: Game, window: Vec2) {
   view = twin.view()
   bird = (twin.world.bird.place - view.top_left) / view.size * window
-  expect hue_at(tab, F64(bird.x), F64(bird.y)) is :white | :red
+
+  // It's white or red, but in a small window it's too thin to fill a pixel.
+  expect tab.color_at(css("canvas"), F64(bird.x), F64(bird.y)).r > 110
   for box in tab.bounding_boxes(css("header, nav, figure, .clicker, .caption")) {
     expect not covers(box, bird, margin: F64(15 * window.y / view.size.y))
   }
@@ -439,4 +443,48 @@ test "on a phone that's on its side, the whole cave shows the bird at cave 1's s
   play(tab, edit twin, 360, settings: whole_cave)
   expect twin.world.bird.place.y > 205 and figures(tab)[3] != "0 knocks"
   expect_bird_in_plain_sight(tab, twin, window)
+}
+
+// One room fills all of the grid that a cave may use, and the bird starts as far into a corner as
+// it can go. Each tab that's opened gets the next corner.
+type Corners { opened: Int = 0 }
+
+const corners = [(8, 8), (439, 8), (8, 247), (439, 247)]
+
+fn corner_of_grid(k: Int) -> Sketch {
+  Sketch {
+    ..sketch_of([Box { left: 4, top: 4, right: 444, bottom: 252 }]),
+    start: cell(corners[k].0, corners[k].1),
+    nest: cell(224, 128),
+  }
+}
+
+Corners is FirstCave {
+  fn sketch(edit self) -> Sketch? {
+    @opened += 1
+    corner_of_grid(@opened - 1)
+  }
+}
+
+test "in a window of any usual shape, the whole cave shows the bird in its farthest corners"
+    with FirstCave = Corners {} {
+  set_time_limit(20m)
+  for k in 0..corners.size {
+    tab = open_phone(vec2(800, 500))
+    tab.set_frame_rate(60)
+    wait(50ms)
+
+    // Two of the corners are tried in a hunt, and two in free play.
+    for key in [if k is 0 | 3 { "f" } else { "h" }, "m", "w"] { tab.press(key) }
+    var twin = Game(1, sketch: corner_of_grid(k))
+    play(tab, edit twin, 120, settings: whole_cave)
+    for window in (windows[..] + phones + [(480, 320), (960, 600)]).map(size_of) {
+      resize(tab, window)
+      twin.resize(window.x / window.y)
+      play(tab, edit twin, 3, settings: whole_cave)
+      expect_bird_in_plain_sight(tab, twin, window)
+    }
+
+    tab.close()
+  }
 }
