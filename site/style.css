@@ -22,6 +22,9 @@ main {
 main > :where(header, nav, figure, .caption) { position: relative; margin: 0; pointer-events: none; user-select: none; }
 main > * button { pointer-events: auto; }
 
+/* Every layout leaves its second row empty. The camera keeps the bird there, or in the gaps beside it. */
+.clearing { grid-area: 2 / 1 / 3 / -1; margin-block: -0.75rem; }
+
 .air { color: #62d3e8; }
 .wall { color: #f7bb62; }
 .phantom { color: #b58af0; }

@@ -58,6 +58,7 @@ task play {
 
     graphics.resize_to_display(canvas, most_pixels: 2_600_000)
     game.resize(F32(max(canvas.width, 1)) / F32(max(canvas.height, 1)))
+    game.keep_bird_in(hud.clearing())
     if controls.panel is none {
       visit = game.visit
       controls.pass_on(edit game)
@@ -105,6 +106,7 @@ view Page() {
     } else if @progress is some(progress) {
       <hud.Heading report={progress}/>
       <hud.Toolbar/>
+      <div class="clearing"></div>
       // A hunt's result needs their room, or on a phone it would lie across the bird.
       if progress.hunt?.score is none {
         <hud.Trace recording={@recording}/>

@@ -1,6 +1,6 @@
 // One cave after another, with the camera and what the player has chosen.
 import shading { Camera2d, Vec2, saturate }
-import ./camera { Camera }
+import ./camera { Camera, Clearing }
 import ./carving { Layout, Sketch }
 import ./logbook { Entry }
 import ./numbering { CaveNumber }
@@ -29,6 +29,7 @@ pub type Game {
   began_as_hunt: Bool = false,
   camera: Camera,
   aspect: F32 = 1.6,
+  clearing: Clearing = Clearing {},
   unspent: F32 = step_seconds / 4,
 }
   // Only beginning a cave throws the map away.
@@ -50,7 +51,9 @@ pub fn Game.new(number: CaveNumber, take sketch: Sketch? = none) -> Game {
 // `aspect` is the window's width over its height.
 pub fn Game.resize(edit self, aspect: F32) { @aspect = aspect }
 
-pub fn Game.view(self) -> Camera2d { @camera.view(@aspect) }
+pub fn Game.keep_bird_in(edit self, clearing: Clearing) { @clearing = clearing }
+
+pub fn Game.view(self) -> Camera2d { @camera.view(@aspect, clearing: @clearing) }
 
 // `at` runs from (0, 0) to (1, 1) across the window.
 pub fn Game.point(edit self, at: Vec2) { @world.send_to(@view().top_left + @view().size * at) }
@@ -90,6 +93,7 @@ fn Game.begin(edit self, number: CaveNumber, take layout: Layout, is_hunt: Bool)
     world,
     began_as_hunt: is_hunt,
     aspect: @aspect,
+    clearing: @clearing,
   }
 }
 

@@ -4,6 +4,7 @@ import page
 import widgets/dialog
 import widgets/shortcuts { Command }
 import ./buttons { Button }
+import ./camera { Clearing }
 import ./controls { Action }
 import ./ear { listening_ticks }
 import ./hunt { Score, clicks_per_moth, first_clicks }
@@ -121,6 +122,14 @@ pub fn share_above_trace() -> F32 {
   trace = page.rect("figure") else return 1
   window = page.rect("main") else return 1
   F32(trace.y / max(window.height, 1.0))
+}
+
+// The style sheet gives this element the strip that the words and buttons leave free.
+pub fn clearing() -> Clearing {
+  strip = page.rect(".clearing") else return Clearing {}
+  window = page.rect("main") else return Clearing {}
+  height = max(window.height, 1.0)
+  Clearing.between(F32(strip.y / height), F32((strip.y + strip.height) / height))
 }
 
 fn points_of(levels: [F32]) -> Text {

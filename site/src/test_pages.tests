@@ -3,6 +3,7 @@ import json
 import shading { Vec2 }
 import test_tabs { BoundingBox, BrowserTab, becomes_true, css, open_blank_tab, wait }
 import ./app { FirstCave }
+import ./camera { Clearing }
 import ./carving { Sketch }
 import ./game { Game, Settings }
 import ./test_caves { cell, hall, sketch_of }
@@ -43,6 +44,9 @@ pub fn play(tab: BrowserTab, edit twin: Game, frames: Int, settings: Settings = 
   for _ in 0..frames { twin.advance(1.0 / 60.0, settings) }
   wait(1s * (frames - 2) / 60)
   look(tab)
+
+  (strip, height) = (tab.bounding_box(css(".clearing")), tab.bounding_box(css("main")).height)
+  twin.keep_bird_in(Clearing.between(F32(strip.y / height), F32((strip.y + strip.height) / height)))
 }
 
 pub fn look(tab: BrowserTab) {
