@@ -2,6 +2,7 @@ import shading { vec2 }
 import ./carving { Sketch }
 import ./game { Settings }
 import ./grid
+import ./route
 import ./test_caves { Box, cell, hall, short_wall, sketch_of }
 
 const guided = Settings { flies_itself: false }
@@ -195,4 +196,37 @@ test "in a real flight, it bends only near a wall that has been heard" {
   }
 
   expect bends > 0
+}
+
+// ## Air that the bird has flown through
+
+// Follows the line until the bird is home, and says whether that took no longer than this.
+fn gets_home_within(edit game: Game, seconds: F32) -> Bool {
+  var hint = Hint()
+  deadline = game.world.time() + seconds
+  while hint.line(game, true) is [_, ..] and game.world.time() < deadline {
+    send(edit game, along(hint.line(game, true), 10))
+    game.advance(0.05, guided)
+  }
+
+  game.world.homecoming is not none
+}
+
+test "back at the mouth of cave 3's last tunnel, the line runs east through it to the nest" {
+  set_time_limit(8m)
+  var game = Game(3)
+  for _ in 0..40 { game.advance(0.05, guided) }
+  for (x, y, seconds) in [
+    (170, 188, 11), (230, 192, 6), (280, 188, 5), (282, 80, 9), (340, 74, 6), (296, 76, 5),
+  ] {
+    // A press clicks too, as it does on the page.
+    if not game.world.ear.is_listening() { game.click() }
+    send(edit game, vec2(F32(x), F32(y)))
+    for _ in 0..seconds * 20 { game.advance(0.05, guided) }
+  }
+
+  line = Hint().line(game, true)
+  expect line.last() == vec2(389.5, 71.5) and length_of(line) < 110
+  expect route.dots(line, 1).all(dot => game.world.layout.cave.is_open(grid.cell_at(dot)))
+  expect gets_home_within(edit game, 12)
 }
