@@ -230,3 +230,49 @@ test "back at the mouth of cave 3's last tunnel, the line runs east through it t
   expect route.dots(line, 1).all(dot => game.world.layout.cave.is_open(grid.cell_at(dot)))
   expect gets_home_within(edit game, 12)
 }
+
+// Flies through these places. It sways this far to each side, which may take it into the rock.
+fn fly_along(edit game: Game, places: [Vec2], sway: F32) {
+  for k in 1..places.size {
+    aside = (places[k] - places[k - 1]).normalize_or_zero().perpendicular()
+    send(edit game, places[k] + aside * (sway * F32(k % 2 * 2 - 1)))
+    for _ in 0..20 { game.advance(0.05, guided) }
+  }
+}
+
+test "the line keeps to a tunnel that the bird has flown, however narrow it is or roughly it flew" {
+  set_time_limit(12m)
+  (half_width, sway) = (each(6, 9, 13), F32(each(0, 16)))
+  tunnel = Box { left: 110, top: 130 - half_width, right: 240, bottom: 131 + half_width }
+  var game = Game(1, sketch: Sketch { ..sketch_of([tunnel]), nest: cell(220, 130) })
+  out = List.filled_by(11, k => start + vec2(F32(k * 7), 0))
+  fly_along(edit game, out, sway)
+  fly_along(edit game, [vec2(200, 130), vec2(210, 130), vec2(210, 130)], 0)
+  fly_along(edit game, out.reversed(), sway)
+
+  line = Hint().line(game, true)
+  expect line[0].x < 145 and route.dots(line, 1).all(dot => tunnel.distance(dot) < 0)
+  expect gets_home_within(edit game, 12)
+}
+
+// Takes the shortest way that keeps well clear of the rock, until it's this many moves from `to`.
+fn fly_true(edit game: Game, to: grid.Cell, short_by: Int) {
+  distances = carving.distances_from(to, at => game.world.layout.depths[at] < -6)
+  while (distances[game.world.bird.perch] else 9999) > short_by {
+    expect game.world.time() < 120
+    ahead = grid.cells_around(game.world.bird.place, 8).min_by(at => distances[at] else 9999)
+    send(edit game, grid.middle_of(ahead else never))
+    game.advance(0.05, guided)
+  }
+}
+
+test "after turning back near the nest of a carved cave, following the line takes only seconds" {
+  set_time_limit(12m)
+  var game = Game(each(3, 5, 8, 12, 13, 25))
+  nest_cell = game.world.layout.nest
+  fly_true(edit game, nest_cell, short_by: 105)
+  mouth = game.world.bird.perch
+  fly_true(edit game, nest_cell, short_by: 45)
+  fly_true(edit game, mouth, short_by: 2)
+  expect gets_home_within(edit game, 12)
+}
