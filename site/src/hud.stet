@@ -236,7 +236,7 @@ pub view Help() {
       </p>
       <p>
         <Icon name={icons.route}/>
-        " Lost? “Show the way” draws a dotted line from the bird to the nest. It bends round the rock that the bird has heard or touched, and takes the dark for open, so click as you go. It never steers or costs a click, and a hunt still counts."
+        " Lost? “Show the way” draws a dotted line from the bird to the nest. It bends round the rock that the bird has heard or touched, trusts the air that it has flown through, and takes the dark for open, so click as you go. It never steers or costs a click, and a hunt still counts."
       </p>
       <h3>"Hunting"</h3>
       <p>

@@ -5,6 +5,7 @@ import ./chart { Arc, Chart }
 import ./ear { Echo }
 import ./grid
 import ./route
+import ./trail { Trail }
 
 // It plans over a lattice of waypoints that are this many cells apart.
 const spacing = 4
@@ -82,22 +83,26 @@ pub fn Pilot.bump(edit self, place: Vec2, toward_rock: Vec2) {
 pub fn Pilot.steer(edit self, chart: Chart, place: Vec2, goal: Vec2) -> Vec2 {
   if @way_out_of_snag(place) is some(way) { return place + way * (look_ahead * spacing) }
 
-  onward = @ways_to(chart, nearest(goal), nearest(place))
+  onward = ways_to(nearest(goal), nearest(place), at => @toll(chart, at))
   var waypoint = nearest(place)
   for _ in 0..look_ahead { waypoint = onward[waypoint] else return goal }
   place_of(waypoint)
 }
 
-// Where the safest way that it knows has to bend. Unlike steering, this leaves the pilot as it was.
-pub fn Pilot.bends(self, chart: Chart, place: Vec2, goal: Vec2) -> List<Vec2> {
-  onward = @ways_to(chart, nearest(goal), nearest(place))
+// Where the safest way that it knows has to bend. Unlike steering, this leaves the pilot as it was,
+// and takes the trail for open air, whatever the signs of rock there.
+pub fn Pilot.bends(self, chart: Chart, trail: Trail, place: Vec2, goal: Vec2) -> List<Vec2> {
+  onward = ways_to(nearest(goal), nearest(place), at => {
+    2 - clearness_at(chart, at) + @risk_given(trail, chart, place_of(at))
+  })
+
   var places: List<Vec2> = [place], waypoint = nearest(place)
   while onward[waypoint] is some(next) and next != nearest(goal) {
     places.push(place_of(next))
     waypoint = next
   }
 
-  route.bends(places + [goal], at => @risk(chart, nearest(at)))
+  route.bends(places + [goal], at => @risk_given(trail, chart, at))
 }
 
 // The waypoints are too far apart to show the way out of a nook. So a bird that's getting nowhere
@@ -118,14 +123,14 @@ fn is_cheaper(a: Visit, b: Visit) -> Bool { a.cost < b.cost }
 
 // Searches out from the goal, by Dijkstra's method, until it gets to `start`. The result gives the
 // next waypoint after each one that it reached.
-fn Pilot.ways_to(self, chart: Chart, goal: Waypoint, start: Waypoint) -> List<Waypoint?> {
+fn ways_to(goal: Waypoint, start: Waypoint, toll_at: fn(Waypoint) -> F32) -> List<Waypoint?> {
   var onward = List<Waypoint?>.filled(columns * rows, none)
   var costs = List<F32>.filled(columns * rows, 1e30), frontier = Heap<Visit>()
   costs[goal] = 0
   frontier.push(Visit { waypoint: goal, cost: 0 }, is_cheaper)
   while frontier.pop(is_cheaper) is some(visit) and visit.waypoint != start {
     if visit.cost > costs[visit.waypoint] { continue }
-    toll = @toll(chart, visit.waypoint)
+    toll = toll_at(visit.waypoint)
     for (x, y) in moves {
       (column, row) = (visit.waypoint % columns + x, visit.waypoint / columns + y)
       if not (0 <= column < columns and 0 <= row < rows) { continue }
@@ -153,6 +158,14 @@ fn Pilot.toll(self, chart: Chart, waypoint: Waypoint) -> F32 {
 // The part of the toll that comes from signs of rock.
 fn Pilot.risk(self, chart: Chart, waypoint: Waypoint) -> F32 {
   @toll(chart, waypoint) - (2 - clearness_at(chart, waypoint))
+}
+
+// Signs of rock count for nothing in the middle of the trail. They count for a little toward its
+// edge, which may have brushed a wall, so that the way leaves the bird room at a corner.
+fn Pilot.risk_given(self, trail: Trail, chart: Chart, place: Vec2) -> F32 {
+  risk = @risk(chart, nearest(place))
+  squared_gap = trail.squared_gap(grid.cell_at(place)) else return risk
+  min(risk, F32(max(squared_gap - 2, 0)))
 }
 
 fn clearness_at(chart: Chart, waypoint: Waypoint) -> F32 {

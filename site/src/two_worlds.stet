@@ -33,6 +33,7 @@ pub proof fn only_what_is_felt_is_painted(one: World, other: World) {
 spec fn know_the_same(one: World, other: World) -> Bool {
   remember_the_same(one, other)
     and identical(one.pilot, other.pilot)
+    and identical(one.trail, other.trail)
     and identical(one.bird, other.bird)
     and one.layout.nest == other.layout.nest
 }
@@ -72,6 +73,7 @@ spec fn are_twins(one: World, other: World) -> Bool {
     and identical(one.bird, other.bird)
     and identical(one.moths, other.moths)
     and identical(one.pilot, other.pilot)
+    and identical(one.trail, other.trail)
     and identical(one.goal, other.goal)
     and identical(one.hunt, other.hunt)
     and one.clicks == other.clicks

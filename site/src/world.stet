@@ -11,6 +11,7 @@ import ./hunt { Hunt, Score, clicks_per_moth, first_clicks }
 import ./moths { Moths }
 import ./pilot { Pilot }
 import ./survey
+import ./trail { Trail }
 import ./walled_off
 
 part two_worlds
@@ -46,6 +47,7 @@ pub type World {
   pub readonly hunt: Hunt? = none,
   pub readonly steps: Int = 0,
   pilot: Pilot = Pilot(),
+  trail: Trail,
 }
   // The air moves in the layout's cave, which is the one that's drawn, and that never changes.
   claim @air.cave == @layout.cave
@@ -56,6 +58,9 @@ pub type World {
   claim @air.cave.has_room(@bird.perch)
   // Neither the bird nor its ripples ever get through rock, as into the sealed chamber.
   claim @layout.reach[@bird.perch] and @air.is_still_outside(@layout.reach)
+  // The trail is only ever open air, and only a step adds to it.
+  claim every cell in 0..grid.cell_count { not @trail.has(cell) or @air.cave.is_open(cell) }
+  claim every pub method except [step] { identical(@trail, old @trail) }
   // Only a step paints.
   claim every pub method except [step] { identical(@chart, old @chart) }
   // Nothing makes the map forget an arc before it's full, or where it has only a few.
@@ -83,6 +88,9 @@ pub fn World.new(take layout: Layout, is_hunt: Bool = false) -> World {
   claim result.chart.arcs.is_empty()
   claim every clearness in result.chart.clearness { clearness == 0 }
 
+  // The trail is just the air under the bird.
+  claim every cell in 0..grid.cell_count { result.trail.has(cell) == trail.covers(result.bird.perch, cell) }
+
   // The opening click is the first of a hunt's twelve.
   claim result.clicks == 1 and result.moths.ever_caught() == 0
   claim if is_hunt { result.hunt == Hunt() } else { result.hunt is none }
@@ -92,6 +100,7 @@ pub fn World.new(take layout: Layout, is_hunt: Bool = false) -> World {
     air: Air(layout.cave),
     ear: Ear(bird.place),
     moths: Moths(layout),
+    trail: Trail(bird.perch),
     goal: bird.place,
     is_guided: is_hunt,
     hunt: if is_hunt { Hunt() } else { none },
@@ -137,9 +146,11 @@ pub fn World.clicks_left(self) -> Int? {
 
 pub fn World.soreness(self) -> F32 { @hunt?.soreness(@steps) else 0 }
 
-// Where the way from the bird to its nest has to bend, for the rock that the bird has heard or
-// touched. It isn't given the cave, or it would give away chambers that have returned no echo.
-pub fn World.bends_to_nest(self) -> List<Vec2> { @pilot.bends(@chart, @bird.place, @nest()) }
+// Where the way from the bird to its nest has to bend, by what the bird has heard, touched or flown
+// through. It isn't given the cave, or it would give away chambers that have returned no echo.
+pub fn World.bends_to_nest(self) -> List<Vec2> {
+  @pilot.bends(@chart, @trail, @bird.place, @nest())
+}
 
 pub fn World.send_to(edit self, goal: Vec2) { (@goal, @is_guided) = (goal, true) }
 
@@ -202,6 +213,9 @@ pub fn World.step(edit self) {
       and (hunt.score is none or @has_scored(hunt))
   }
 
+  // The trail gains the air that the bird now covers, and loses none.
+  claim @trail.has_grown_from(old @trail, @bird.perch)
+
   // Nothing takes away the clicks that a moth has given.
   claim @moths.ever_caught() >= old @moths.ever_caught()
 
@@ -232,6 +246,8 @@ fn World.fly(edit self) {
     @pilot.bump(@bird.place, toward_rock)
     if edit @hunt is some(hunt) and hunt.touch_rock(@steps) { @moths.free_latest(@time()) }
   }
+
+  @trail.add(@bird.perch)
 }
 
 fn World.move_moths(edit self) {
