@@ -4,7 +4,7 @@ import random
 import shading { Vec2, direction, saturate }
 import ./air { Air }
 import ./carving { Layout }
-import ./grid
+import ./grid { Cell, width }
 
 const moths_per_chamber = 2
 
@@ -28,9 +28,13 @@ pub data Moth {
 // `caught` is in the order in which they trail behind the bird.
 pub type Moths { pub readonly free: List<Moth>, pub readonly caught: List<Moth> = [] }
 
-// Each haunt is well clear of the rock, so the bird can get to it.
 pub fn Moths.new(layout: Layout) -> Moths {
   claim result.ever_caught() == 0
+
+  // The bird can fly to each one's haunt without touching rock or coming near the nest.
+  claim every moth in result.free {
+    any moves: Int { can_fly_to(layout, grid.cell_at(moth.haunt), moves) }
+  }
 
   var rng = random.new(layout.nest), free = List<Moth>()
   for middle in layout.chambers {
@@ -44,7 +48,23 @@ pub fn Moths.new(layout: Layout) -> Moths {
   Moths { free }
 }
 
-fn is_good_haunt(layout: Layout, cell: grid.Cell) -> Bool {
+// The bird can get here from the start in this many moves, each to a cell beside the last.
+spec fn can_fly_to(layout: Layout, at: Int, moves: Int) -> Bool {
+  if moves <= 0 { return at == layout.start }
+  is_safe(layout, at)
+    and (can_fly_to(layout, at - 1, moves - 1)
+      or can_fly_to(layout, at + 1, moves - 1)
+      or can_fly_to(layout, at - width, moves - 1)
+      or can_fly_to(layout, at + width, moves - 1))
+}
+
+spec fn is_safe(layout: Layout, at: Int) -> Bool {
+  Cell.of(at) is some(cell)
+    and layout.cave.has_room(cell)
+    and (grid.middle_of(cell) - grid.middle_of(layout.nest)).length() > 12
+}
+
+fn is_good_haunt(layout: Layout, cell: Cell) -> Bool {
   is_out_of_the_way = [layout.start, layout.nest].all(
     other => (grid.middle_of(other) - grid.middle_of(cell)).length() > 18
   )

@@ -89,7 +89,9 @@ pub fn World.new(take layout: Layout, is_hunt: Bool = false) -> World {
   claim every clearness in result.chart.clearness { clearness == 0 }
 
   // The trail is just the air under the bird.
-  claim every cell in 0..grid.cell_count { result.trail.has(cell) == trail.covers(result.bird.perch, cell) }
+  claim every cell in 0..grid.cell_count {
+    result.trail.has(cell) == trail.covers(result.bird.perch, cell)
+  }
 
   // The opening click is the first of a hunt's twelve.
   claim result.clicks == 1 and result.moths.ever_caught() == 0
