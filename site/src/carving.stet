@@ -207,6 +207,13 @@ pub fn distances_from(start: Cell, passes: fn(Cell) -> Bool) -> List<Int?> {
     }
   }
 
+  // Each cell that it reaches, but the start, is one move further than a cell beside it.
+  claim every cell in 0..cell_count {
+    if result[cell] is some(far) {
+      if far <= 0 { cell == start } else { passes(cell) and has_beside(result, cell, far - 1) }
+    }
+  }
+
   var distances = List<Int?>.filled(cell_count, none), frontier = Deque<(Cell, Int)>()
   distances[start] = 0
   frontier.push_back((start, 0))
@@ -218,7 +225,16 @@ pub fn distances_from(start: Cell, passes: fn(Cell) -> Bool) -> List<Int?> {
       }
     }
 
+    invariant every waiting in frontier.items() {
+      distances[waiting.0] == waiting.1 and waiting.1 >= 0
+    }
+
     for k, stride in strides {
+      invariant every waiting in frontier.items() {
+        distances[waiting.0] == waiting.1 and waiting.1 >= 0
+      }
+
+      invariant distances[cell] == distance
       invariant every other in 0..cell_count {
         if distances[other] is not none { other == start or passes(other) }
       }
@@ -240,6 +256,17 @@ pub fn distances_from(start: Cell, passes: fn(Cell) -> Bool) -> List<Int?> {
   }
 
   distances
+}
+
+pub spec fn has_beside(distances: [Int?], cell: Int, far: Int) -> Bool {
+  is_at(distances, cell + 1, far)
+    or is_at(distances, cell - 1, far)
+    or is_at(distances, cell + width, far)
+    or is_at(distances, cell - width, far)
+}
+
+pub spec fn is_at(distances: [Int?], cell: Int, far: Int) -> Bool {
+  0 <= cell < distances.size and distances[cell] == far
 }
 
 // The search has gone on from this cell to each neighbor that passes.

@@ -78,7 +78,7 @@ test "no moth flutters into rock, however rough the depths are" (x: u8, y: u8) {
   room = Box { left: 120, top: 120, right: 160 + x % 40, bottom: 140 + y % 40 }
   depths = List<F32>.filled_by(grid.cell_count, at => if room.has(at) { -12 } else { 1 })
   start = cell(130, 130)
-  layout = Layout(Sketch { depths, start, nest: start, chambers: [vec2(150, 140)] })
+  layout = Layout(Sketch { depths, start, nest: cell(300, 130), chambers: [vec2(150, 140)] })
   expect Moths(layout).count() == moths_per_chamber and keep_out_of_rock(layout)
 }
 
@@ -118,4 +118,15 @@ test "the moths that could always be fetched live where they always have" {
       823328, 707459, 861830, 776838, 760206, 871740, 850379, 750781, 896676, 744332, 872802,
       769890, 744344, 804937, 815666, 814619, 804407,
     ]
+}
+
+test "a chamber has no moths if its only door is by the nest" {
+  rooms = [
+    Box { ..hall, right: 150 },
+    Box { left: 140, top: 123, right: 200, bottom: 138 },
+    Box { ..hall, left: 190 },
+  ]
+  sketch = Sketch { ..test_caves.sketch_of(rooms), chambers: [vec2(215, 130)] }
+  expect Moths(Layout(sketch)).count() == 2
+  expect Moths(Layout(Sketch { ..sketch, nest: cell(170, 130) })).count() == 0
 }
