@@ -179,6 +179,44 @@ test "left alone with the line on, the bird flies as it always has, and a reload
   expect not is_on(tab, "Show the way")
 }
 
+test "in the whole of cave 3, the line runs east along the tunnel that the bird has just flown" {
+  set_time_limit(20m)
+  tab = open_window(960, 600)
+  wait(50ms)
+  for key in ["f", "n", "n", "m", "w"] { tab.press(key) }
+  tab.set_frame_rate(20)
+  wait(2s)
+  for (x, y, seconds) in [
+    (375, 417, 11), (492, 425, 6), (589, 417, 5), (593, 206, 9), (707, 195, 6), (621, 198, 5),
+  ] {
+    tab.finger_down(css("canvas"), F64(x), F64(y))
+    tab.finger_up()
+    wait(1s * seconds)
+  }
+
+  tab.set_frame_rate(60)
+  wait(50ms)
+  look(tab)
+
+  // The nest is at (803, 190). Each piece of the tunnel has a dot, and the chamber behind has none.
+  for left in 640..780 by 20 {
+    expect has_chalk(tab, Box { left, top: 180, right: left + 20, bottom: 210 })
+  }
+
+  expect not has_chalk(tab, Box { left: 580, top: 170, right: 604, bottom: 225 })
+}
+
+// A dot is three pixels wide here.
+fn has_chalk(tab: BrowserTab, pixels: Box) -> Bool {
+  for x in pixels.left..pixels.right by 2 {
+    for y in pixels.top..pixels.bottom by 2 {
+      if hue_at(tab, F64(x), F64(y)) == :white { return true }
+    }
+  }
+
+  false
+}
+
 test "the help explains the line, and W does nothing while it's open" {
   set_time_limit(8m)
   tab = open_cave()
