@@ -6,13 +6,12 @@ import ./carving { Sketch }
 import ./game { Settings }
 import ./grid
 import ./test_caves { Box, cell, hall, sketch_of, without_sealed_chamber }
+import ./test_games { frame, guided, left_alone, play }
 import ./test_pages {
-  covers, figures, hue_at, hues_at, is_on, look, open_cave, open_window, play, windows,
+  covers, figures, hue_at, hues_at, is_on, look, open_cave, open_window, look_after, windows,
 }
 
 with test_tabs
-
-const guided = Settings { flies_itself: false }
 
 test "the figures and the trace follow the first click" {
   set_time_limit(8m)
@@ -21,7 +20,7 @@ test "the figures and the trace follow the first click" {
   expect tab.has_text(role(:status), "feeling its way home")
 
   var twin = Game(1)
-  for _ in 0..70 { twin.advance(1.0 / 60.0, Settings {}) }
+  for _ in 0..70 { twin.advance(1.0 / 60.0, left_alone) }
   wait(1120ms)
   echoes = twin.world.ear.echoes
   expect figures(tab)[2] == "{echoes.size} arcs"
@@ -132,7 +131,7 @@ test "the first screen has the bird, its ripple and an arrow to the nest, but no
   set_time_limit(8m)
   tab = open_cave()
   var twin = Game(1)
-  play(tab, edit twin, 10)
+  look_after(tab, edit twin, left_alone, frames: 10)
   bird = twin.world.bird.place
   expect hue_at(tab, 400.0, 250.0) == :white
 
@@ -154,12 +153,12 @@ test "a surplus of air glows cyan and a lack of it doesn't, and the bird faces i
   set_time_limit(8m)
   tab = open_cave()
   var twin = Game(1)
-  play(tab, edit twin, 8)
+  look_after(tab, edit twin, left_alone, frames: 8)
 
   // A ripple moves quickly, so the twin has to catch up to the very tick that the trace has
   // reached.
   ticks = (tab.attribute(css("polyline"), "points") else "").words().list().size
-  while twin.world.ear.readings.size < ticks { twin.advance(1.0 / 60.0, Settings {}) }
+  while twin.world.ear.readings.size < ticks { twin.advance(1.0 / 60.0, left_alone) }
   bird = twin.world.bird
   eastward = List.filled_by(20, k => bird.perch + 8 + k)
   crest = eastward.max_by(cell => twin.world.air.pressure(cell)) else never
@@ -177,7 +176,7 @@ test "echoes leave gold arcs, violet ghosts and blue air, and the map outlasts a
   tab = open_cave()
   var twin = Game(1)
   tab.press("f")
-  play(tab, edit twin, 240, settings: guided)
+  look_after(tab, edit twin, guided, frames: 240)
   wall =
     twin.world.chart.arcs.filter(arc => not arc.is_ghost).max_by(arc => arc.strength) else never
   ghost = twin.world.chart.arcs.filter(arc => arc.is_ghost).max_by(arc => arc.strength) else never
@@ -202,15 +201,15 @@ test "a moth shows once a ripple has reached it, and trails behind the bird once
   set_time_limit(8m)
   tab = open_cave()
   var twin = Game(1)
-  play(tab, edit twin, 4)
+  look_after(tab, edit twin, left_alone, frames: 4)
   nearest = twin.world.moths.free.min_by(moth => (moth.place - twin.world.bird.place).length())
   expect hues_at(tab, twin, nearest?.place else never)[0] == :dark
 
-  play(tab, edit twin, 66)
+  look_after(tab, edit twin, left_alone, frames: 66)
   lit = twin.world.moths.free.max_by(moth => moth.glow) else never
   expect hues_at(tab, twin, lit.place).has(:green)
 
-  play(tab, edit twin, 290)
+  look_after(tab, edit twin, left_alone, frames: 290)
   expect figures(tab)[3] == "{twin.world.moths.caught.size} of 14 moths"
   expect hues_at(tab, twin, twin.world.moths.caught[0].place).has(:green)
 }
@@ -223,12 +222,12 @@ test "a press marks its place and takes the bird there, and the arrow keys move 
   tab.pointer_down()
   tab.pointer_up()
   twin.point(vec2(0.65, 0.61))
-  play(tab, edit twin, 6, settings: guided)
+  look_after(tab, edit twin, guided, frames: 6)
   expect tab.has_text(role(:status), "Press where it should fly") and not is_on(tab, "Let it fly")
   expect hues_at(tab, twin, twin.world.goal + vec2(2, 0)).has(:white)
 
   // The camera follows, so it's the map that shows how far the bird has gone.
-  play(tab, edit twin, 300, settings: guided)
+  look_after(tab, edit twin, guided, frames: 300)
   wall =
     twin.world.chart.arcs.filter(arc => not arc.is_ghost).max_by(arc => arc.strength) else never
   expect hues_at(tab, twin, wall.middle()).has(:gold)
@@ -260,7 +259,7 @@ test "the whole cave shows only the nest and the map, until the rock is shown" {
   tab = open_cave()
   var twin = Game(1)
   tab.press("m")
-  play(tab, edit twin, 100, settings: Settings { shows_whole_cave: true })
+  look_after(tab, edit twin, Settings { shows_whole_cave: true }, frames: 100)
   layout = twin.world.layout
   (geode, far_chamber) = (layout.sealed_chamber, layout.chambers[2])
   rock = grid.middle_of(
@@ -287,7 +286,7 @@ test "at home, daylight shows the sealed chamber, and the page says how the flig
   }
 
   var twin = Game(6)
-  while twin.world.daylight() < 600 { twin.advance(0.05, Settings {}) }
+  while twin.world.daylight() < 600 { play(edit twin, frame, left_alone) }
   homecoming = twin.world.homecoming else never
   expect becomes_true(60s, () => tab.is_visible("Fly on"))
   expect tab.texts(css("strong")) == [

@@ -2,14 +2,14 @@
 import shading { vec2 }
 import test_tabs { BrowserTab, becomes_true, css, role, wait }
 import ./app { FirstCave }
-import ./game { Game, Settings }
+import ./game { Game }
+import ./test_games { guided, play }
 import ./test_pages {
-  PlainRoom, figures, hues_at, hunt_in_room, is_on, look, open_cave, play, press_east, read_logbook,
+  PlainRoom, figures, hues_at, hunt_in_room, is_on, look, open_cave, look_after, press_east,
+  read_logbook,
 }
 
 with test_tabs
-
-const guided = Settings { flies_itself: false }
 
 const fresh_hunt: List<Text> = [
   "Cave 1", "11 clicks left", "0 of 14 moths", "0 knocks", "0 seconds",
@@ -85,16 +85,16 @@ test "a knock turns the bird red until it wears off, and is counted" {
   twin.point(vec2(0.5 + 100.0 / 216.0, 0.5))
   tab.press("h")
   press_east(tab, 100)
-  play(tab, edit twin, 150, settings: guided)
+  look_after(tab, edit twin, guided, frames: 150)
   expect figures(tab)[3] == "0 knocks" and hues_at(tab, twin, twin.world.bird.place)[0] == :white
 
-  play(tab, edit twin, 25, settings: guided)
+  look_after(tab, edit twin, guided, frames: 25)
   expect figures(tab) == ["Cave 1", "11 clicks left", "0 of 14 moths", "1 knock", "2 seconds"]
   expect hues_at(tab, twin, twin.world.bird.place)[0] == :red
 
   press_east(tab, -10)
   twin.point(vec2(0.5 - 10.0 / 216.0, 0.5))
-  play(tab, edit twin, 130, settings: guided)
+  look_after(tab, edit twin, guided, frames: 130)
   expect figures(tab)[3] == "1 knock" and hues_at(tab, twin, twin.world.bird.place)[0] == :white
 }
 
@@ -110,7 +110,7 @@ test "showing the rock ends a hunt, even if it's hidden again before the next fr
 
   var twin = Game(1)
   twin.start_hunt()
-  for _ in 0..40 { twin.advance(0.05, guided) }
+  play(edit twin, 2s, guided)
   expect figures(tab) == ["Cave 1", "1 click", "{twin.world.chart.arcs.size} arcs", "0 of 14 moths"]
   expect tab.has_text(role(:status), "won't count") and not tab.is_visible("Click")
 
@@ -132,14 +132,14 @@ test "a hunt that was given up leaves the logbook empty, and H then starts from 
 
   // There was daylight, and a wall at the start was on the map.
   var twin = Game(1), earlier = Game(1)
-  for _ in 0..40 { earlier.advance(0.05, guided) }
+  play(edit earlier, 2s, guided)
   wall =
     earlier.world.chart.arcs.filter(arc => not arc.is_ghost).max_by(arc => arc.radius) else never
   tab.set_frame_rate(60)
   wait(100ms)
   for key in ["r", "h"] { tab.press(key) }
   twin.start_hunt()
-  play(tab, edit twin, 4, settings: guided)
+  look_after(tab, edit twin, guided, frames: 4)
   expect figures(tab) == fresh_hunt
   expect hues_at(tab, twin, vec2(61.5, 178.5))[0] == :white
   for beyond in [0, 3, 6] {

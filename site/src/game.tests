@@ -2,12 +2,7 @@ import shading { vec2 }
 import ./grid
 import ./hunt { Score }
 import ./test_caves { cave_of, cell, hall, layout_of }
-
-const guided = Settings { flies_itself: false }
-
-fn play(edit game: Game, seconds: Int, settings: Settings) {
-  for _ in 0..seconds * 20 { game.advance(0.05, settings) }
-}
+import ./test_games { guided, left_alone, play }
 
 fn game_in_hall(nest: grid.Cell) -> Game {
   world = World(layout_of(cave_of([hall]), nest: nest))
@@ -17,7 +12,7 @@ fn game_in_hall(nest: grid.Cell) -> Game {
 test "the bird goes to the place in the cave that's under the pointer" {
   var game = game_in_hall(cell(230, 230))
   game.point(vec2(0.6, 0.4))
-  play(edit game, 5, guided)
+  play(edit game, 5s, guided)
 
   // The window is 216 cells by 135.
   expect (game.world.bird.place - vec2(130.5 + 21.6, 130.5 - 13.5)).length() < 1
@@ -25,23 +20,23 @@ test "the bird goes to the place in the cave that's under the pointer" {
 
 test "slow motion runs at a quarter of the speed" {
   var game = game_in_hall(cell(230, 230))
-  play(edit game, 2, Settings { is_slow: true })
+  play(edit game, 2s, Settings { is_slow: true })
   expect (game.world.time() - 0.5).abs() < 0.01
 }
 
 test "after a rest at home, it goes on to the next cave only if it flies itself" {
   flies_itself = each(true, false)
   var game = game_in_hall(cell(135, 130))
-  play(edit game, 11, Settings { flies_itself })
+  play(edit game, 11s, Settings { flies_itself })
   expect game.number == 1 and game.world.homecoming is not none
-  play(edit game, 2, Settings { flies_itself })
+  play(edit game, 2s, Settings { flies_itself })
   expect game.number == (if flies_itself { 2 } else { 1 })
 }
 
 test "any cave can be begun afresh, and after 9999 comes 1" {
   set_time_limit(2m)
   var game = Game(9999)
-  play(edit game, 1, Settings {})
+  play(edit game, 1s, left_alone)
   expect not game.world.chart.arcs.is_empty()
   game.go_to(9999)
   expect game.number == 9999 and game.world.chart.arcs.is_empty() and game.world.time() == 0
@@ -63,20 +58,20 @@ test "a hunt's result is fixed at the nest, and is the same in slow motion" {
   set_time_limit(4m)
   var game = hunt_in_hall()
   score = Score { moths: 0, clicks: 1, knocks: 0, seconds: 2 }
-  play(edit game, 2, guided)
+  play(edit game, 2s, guided)
   expect game.world.score() is none
-  play(edit game, 1, guided)
+  play(edit game, 1s, guided)
   expect game.world.score() == score
 
   game.click()
   game.world.send_to(vec2(400, 130))
-  play(edit game, 60, guided)
+  play(edit game, 60s, guided)
   expect game.world.bird.place.x > 235 and game.world.clicks == 2
   expect game.world.score() == score and game.world.hunt?.knocks == 0
 
   game.start_hunt()
   game.world.send_to(game.world.nest())
-  play(edit game, 12, Settings { ..guided, is_slow: true })
+  play(edit game, 12s, Settings { ..guided, is_slow: true })
   expect game.world.score() == score
 }
 
@@ -89,12 +84,12 @@ test "a result has the moths that were carried home, and every click and knock o
   // It catches two moths, and loses one on the rock.
   for goal in [vec2(67.5, 202.5), vec2(91.5, 196.5)] {
     game.world.send_to(goal)
-    play(edit game, 5, guided)
+    play(edit game, 5s, guided)
     game.click()
   }
 
   game.world.send_to(vec2(91.5, 100))
-  play(edit game, 3, guided)
+  play(edit game, 3s, guided)
 
   // Then it takes the shortest way home that keeps well clear of the rock.
   distances = carving.distances_from(layout.nest, at => layout.depths[at] < -7)
@@ -120,14 +115,14 @@ test "a hunt gives the logbook one entry, in the frame in which it reaches the n
   expect entries == [Entry { cave: 1, score: Score { moths: 0, clicks: 1, knocks: 0, seconds: 2 } }]
 }
 
-const aided = [Settings {}, Settings { ..guided, shows_rock: true }]
+const aided = [left_alone, Settings { ..guided, shows_rock: true }]
 
 test "letting it fly or showing the rock, even for a frame, ends a hunt for good" {
   var game = hunt_in_hall()
-  play(edit game, 1, guided)
+  play(edit game, 1s, guided)
   expect not game.has_given_up()
   game.advance(0.001, aided[each(0, 1)])
-  play(edit game, 3, guided)
+  play(edit game, 3s, guided)
   expect game.has_given_up() and game.world.homecoming is not none and game.world.score() is none
   expect game.world.clicks > 1 and game.world.clicks_left() is none
 
@@ -138,8 +133,8 @@ test "letting it fly or showing the rock, even for a frame, ends a hunt for good
 test "after the nest, neither takes the result away, and the next cave is a hunt" {
   set_time_limit(2m)
   var game = hunt_in_hall()
-  play(edit game, 3, guided)
-  play(edit game, 1, aided[each(0, 1)])
+  play(edit game, 3s, guided)
+  play(edit game, 1s, aided[each(0, 1)])
   expect game.world.score() is not none and not game.has_given_up()
   game.next_cave()
   expect game.number == 2 and game.world.clicks_left() == 11 and game.lamp == 0

@@ -4,8 +4,8 @@ import ./game { Settings }
 import ./grid
 import ./route
 import ./test_caves { Box, cell, hall, short_wall, sketch_of }
+import ./test_games { frame, guided, left_alone, play }
 
-const guided = Settings { flies_itself: false }
 const start: Vec2 = vec2(130.5, 130.5)
 const nest: Vec2 = vec2(170.5, 130.5)
 
@@ -21,15 +21,15 @@ fn send(edit game: Game, goal: Vec2) {
 }
 
 // The page asks for the line in every frame. This returns the last.
-fn play(
+fn line_after(
   edit game: Game,
   edit hint: Hint,
-  frames: Int,
+  time: Duration,
   settings: Settings = guided,
 ) -> ignorable List<Vec2> {
   var line = List<Vec2>()
-  for _ in 0..frames {
-    game.advance(0.05, settings)
+  for _ in 0..time.ms() / frame.ms() {
+    play(edit game, frame, settings)
     line = hint.line(game, true)
   }
 
@@ -57,12 +57,12 @@ fn clearance(line: [Vec2], wall: Box) -> F32 {
 test "across an open room the line is straight, from wherever the bird has got to" {
   set_time_limit(2m)
   var game = hunt_in([hall]), hint = Hint()
-  expect play(edit game, edit hint, 60) == [start, nest]
+  expect line_after(edit game, edit hint, 3s) == [start, nest]
   expect hint.line(game, false).is_empty()
 
   send(edit game, vec2(130.5, 100.5))
   for _ in 0..120 {
-    expect play(edit game, edit hint, 1) == [game.world.bird.place, nest]
+    expect line_after(edit game, edit hint, frame) == [game.world.bird.place, nest]
   }
 
   expect (game.world.bird.place - vec2(130.5, 100.5)).length() < 0.1
@@ -71,7 +71,7 @@ test "across an open room the line is straight, from wherever the bird has got t
 test "it goes round a wall that has been heard, with room for the bird" {
   set_time_limit(2m)
   var game = hunt_in([hall], pillars: [short_wall]), hint = Hint()
-  line = play(edit game, edit hint, 40)
+  line = line_after(edit game, edit hint, 2s)
   expect line[0] == start and line.last() == nest
   expect clearance(line, short_wall) > 5 and length_of(line) < 70
 }
@@ -81,7 +81,7 @@ test "it bends within a second of a wall's echo, and not before it, even in slow
   is_slow = each(false, true)
   var game = hunt_in([hall], pillars: [short_wall]), hint = Hint()
   loop {
-    line = play(edit game, edit hint, 1, settings: Settings { ..guided, is_slow })
+    line = line_after(edit game, edit hint, frame, settings: Settings { ..guided, is_slow })
     if game.world.chart.arcs.first() is some(arc) {
       expect game.world.time() < arc.painted_at + 1
       if line.size > 2 { return }
@@ -99,17 +99,17 @@ test "it knows nothing of a wall until the bird has clicked near it, or touched 
   set_time_limit(4m)
   var game = hunt_in([hall], pillars: [far_wall], home: far_nest), hint = Hint()
   send(edit game, vec2(180.5, 130.5))
-  expect play(edit game, edit hint, 120).size == 2
+  expect line_after(edit game, edit hint, 6s).size == 2
   if each(true, false) {
     game.click()
   } else {
     send(edit game, far_nest)
-    while game.world.hunt?.knocks == 0 { play(edit game, edit hint, 1) }
+    while game.world.hunt?.knocks == 0 { line_after(edit game, edit hint, frame) }
     send(edit game, vec2(180.5, 130.5))
     expect game.world.chart.arcs.is_empty()
   }
 
-  expect clearance(play(edit game, edit hint, 40), far_wall) > 2
+  expect clearance(line_after(edit game, edit hint, 2s), far_wall) > 2
 }
 
 // The nest is in a second room, and a tunnel that's out of earshot may lead round to it.
@@ -122,7 +122,7 @@ test "it doesn't give away a tunnel that has returned no echo, and still reaches
   var open = hunt_in([first_room, second_room, far_tunnel], home: far_nest), one = Hint()
   var shut = hunt_in([first_room, second_room], home: far_nest), other = Hint()
   for _ in 0..60 {
-    expect play(edit open, edit one, 1) == play(edit shut, edit other, 1)
+    expect line_after(edit open, edit one, frame) == line_after(edit shut, edit other, frame)
   }
 
   line = other.line(shut, true)
@@ -139,7 +139,7 @@ test "it makes no detour for a moth, even while the bird chases one" {
   })
 
   var hint = Hint()
-  line = play(edit game, edit hint, 40, settings: Settings {})
+  line = line_after(edit game, edit hint, 2s, settings: left_alone)
   (bird, home) = (game.world.bird.place, game.world.nest())
   moth = game.world.moths.quarry(bird) else never
   expect (moth - bird).dot(home - bird) < 0 and (game.world.goal - bird).dot(home - bird) < 0
@@ -149,18 +149,19 @@ test "it makes no detour for a moth, even while the bird chases one" {
 test "it goes at the nest for good, and a new cave's line owes nothing to the last one's" {
   set_time_limit(2m)
   var game = hunt_in([hall], pillars: [short_wall]), hint = Hint()
-  expect play(edit game, edit hint, 40).size > 2
+  expect line_after(edit game, edit hint, 2s).size > 2
 
   // The new hunt is at the same step, though the line hasn't been asked for meanwhile.
   game.start_hunt()
   send(edit game, vec2(130.5, 100.5))
-  for _ in 0..40 { game.advance(0.05, guided) }
+  play(edit game, 2s, guided)
   expect hint.line(game, true) == Hint().line(game, true)
 
   for goal in [vec2(170.5, 100.5), nest, vec2(170.5, 160.5)] {
     send(edit game, goal)
     for _ in 0..80 {
-      expect play(edit game, edit hint, 1).is_empty() == (game.world.homecoming is not none)
+      expect line_after(edit game, edit hint, frame).is_empty()
+        == (game.world.homecoming is not none)
     }
   }
 
@@ -172,7 +173,7 @@ test "it goes at the nest for good, and a new cave's line owes nothing to the la
 test "in each of caves 1 to 8, following the line gets the bird home" {
   set_time_limit(12m)
   var game = Game(each(1..=8)), hint = Hint()
-  while play(edit game, edit hint, 1) is [_, ..] and game.world.time() < 120 {
+  while line_after(edit game, edit hint, frame) is [_, ..] and game.world.time() < 120 {
     send(edit game, along(hint.line(game, true), 10))
   }
 
@@ -183,7 +184,7 @@ test "in a real flight, it bends only near a wall that has been heard" {
   set_time_limit(4m)
   var game = Game(each(1, 2, 3)), hint = Hint(), bends = 0
   for _ in 0..50 {
-    for _ in 0..20 { game.advance(0.05, Settings {}) }
+    play(edit game, 1s, left_alone)
     if game.world.homecoming is not none { break }
     line = hint.line(game, true)
     walls = game.world.chart.arcs.filter(arc => not arc.is_ghost)
@@ -206,7 +207,7 @@ fn gets_home_within(edit game: Game, seconds: F32) -> Bool {
   deadline = game.world.time() + seconds
   while hint.line(game, true) is [_, ..] and game.world.time() < deadline {
     send(edit game, along(hint.line(game, true), 10))
-    game.advance(0.05, guided)
+    play(edit game, frame, guided)
   }
 
   game.world.homecoming is not none
@@ -215,14 +216,14 @@ fn gets_home_within(edit game: Game, seconds: F32) -> Bool {
 test "back at the mouth of cave 3's last tunnel, the line runs east through it to the nest" {
   set_time_limit(8m)
   var game = Game(3)
-  for _ in 0..40 { game.advance(0.05, guided) }
+  play(edit game, 2s, guided)
   for (x, y, seconds) in [
     (170, 188, 11), (230, 192, 6), (280, 188, 5), (282, 80, 9), (340, 74, 6), (296, 76, 5),
   ] {
     // A press clicks too, as it does on the page.
     if not game.world.ear.is_listening() { game.click() }
     send(edit game, vec2(F32(x), F32(y)))
-    for _ in 0..seconds * 20 { game.advance(0.05, guided) }
+    play(edit game, 1s * seconds, guided)
   }
 
   line = Hint().line(game, true)
@@ -236,7 +237,7 @@ fn fly_along(edit game: Game, places: [Vec2], sway: F32) {
   for k in 1..places.size {
     aside = (places[k] - places[k - 1]).normalize_or_zero().perpendicular()
     send(edit game, places[k] + aside * (sway * F32(k % 2 * 2 - 1)))
-    for _ in 0..20 { game.advance(0.05, guided) }
+    play(edit game, 1s, guided)
   }
 }
 
@@ -262,7 +263,7 @@ fn fly_true(edit game: Game, to: grid.Cell, short_by: Int) {
     expect game.world.time() < 120
     ahead = grid.cells_around(game.world.bird.place, 8).min_by(at => distances[at] else 9999)
     send(edit game, grid.middle_of(ahead else never))
-    game.advance(0.05, guided)
+    play(edit game, frame, guided)
   }
 }
 

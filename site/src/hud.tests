@@ -1,5 +1,6 @@
 import test_tabs { BoundingBox, BrowserTab, TestColor, becomes_true, css, wait }
-import ./game { Game, Settings }
+import ./game { Game }
+import ./test_games { left_alone, play }
 import ./test_pages { hue_at, is_inside, look, open_cave, open_window }
 
 with test_tabs
@@ -42,14 +43,14 @@ fn open_with_twin() -> (BrowserTab, Game) {
   wait(100ms)
   var twin = Game(1)
   ticks = progress_in(tab).ticks
-  while twin.world.ear.readings.size < ticks { twin.advance(1.0 / 120.0, Settings {}) }
+  while twin.world.ear.readings.size < ticks { twin.advance(1.0 / 120.0, left_alone) }
   (tab, twin)
 }
 
 // The page goes on just as a twin does that has never been interrupted.
-fn expect_to_play_on(tab: BrowserTab, edit twin: Game, frames: Int) {
-  for _ in 0..frames { twin.advance(0.05, Settings {}) }
-  wait(50ms * frames)
+fn expect_to_play_on(tab: BrowserTab, edit twin: Game, time: Duration) {
+  play(edit twin, time, left_alone)
+  wait(time)
   expect progress_in(tab) == progress_of(twin)
   expect tools_that_are_on(tab) == ["Let it fly"]
 }
@@ -65,7 +66,7 @@ test "the cave stands still behind the help, and then goes on from the same mome
   expect progress_in(tab) == progress_of(twin)
 
   tab.click("Close")
-  expect_to_play_on(tab, edit twin, 120)
+  expect_to_play_on(tab, edit twin, 6s)
   expect twin.world.clicks > 2 and twin.world.bird.perch != twin.world.layout.start
 }
 
@@ -75,7 +76,7 @@ test "N, R and an arrow key do nothing while the help is open, or afterwards" {
   tab.click("Help")
   for key in ["n", "r", "right"] { tab.press(key) }
   tab.click("Close")
-  expect_to_play_on(tab, edit twin, 10)
+  expect_to_play_on(tab, edit twin, 500ms)
 }
 
 test "an arrow key that's still down when the help closes doesn't take over the bird" {
@@ -85,7 +86,7 @@ test "an arrow key that's still down when the help closes doesn't take over the 
   tab.key_down("down")
   tab.click("Close")
   tab.key_repeat("down")
-  expect_to_play_on(tab, edit twin, 10)
+  expect_to_play_on(tab, edit twin, 500ms)
 
   tab.key_up("down")
   tab.press("down")
@@ -142,7 +143,7 @@ test "no key that's used in the help changes the game, however the help is opene
       tab.key_repeat(key)
       tab.key_up(key)
       expect not tab.is_visible("Seeing by clicks")
-      expect_to_play_on(tab, edit twin, 2)
+      expect_to_play_on(tab, edit twin, 100ms)
     }
   }
 }

@@ -4,11 +4,12 @@ import test_tabs { BoundingBox, BrowserTab, becomes_true, css, open_blank_tab, w
 import ./app { FirstCave }
 import ./camera { Camera }
 import ./carving { Sketch }
-import ./game { Game, Settings }
+import ./game { Game }
 import ./hud
 import ./test_caves { Box, cell, sketch_of }
+import ./test_games { pulled_back }
 import ./test_pages {
-  PlainRoom, covers, figures, hue_at, hunt_in_room, is_inside, is_on, look, play, press_east,
+  PlainRoom, covers, figures, hue_at, hunt_in_room, is_inside, is_on, look, look_after, press_east,
   save_best, windows,
 }
 
@@ -423,8 +424,6 @@ fn expect_bird_in_plain_sight(tab: BrowserTab, twin: Game, window: Vec2) {
   }
 }
 
-const whole_cave = Settings { flies_itself: false, shows_whole_cave: true }
-
 test "on a phone that's on its side, the whole cave shows the bird at cave 1's south wall" {
   set_time_limit(12m)
   window = vec2(844, 390)
@@ -435,12 +434,12 @@ test "on a phone that's on its side, the whole cave shows the bird at cave 1's s
   var twin = Game(1)
   twin.start_hunt()
   twin.resize(window.x / window.y)
-  play(tab, edit twin, 120, settings: whole_cave)
+  look_after(tab, edit twin, pulled_back, frames: 120)
 
   tab.finger_down(css("canvas"), 230.0, 305.0)
   tab.finger_up()
   twin.point(vec2(230, 305) / window)
-  play(tab, edit twin, 360, settings: whole_cave)
+  look_after(tab, edit twin, pulled_back, frames: 360)
   expect twin.world.bird.place.y > 205 and figures(tab)[3] != "0 knocks"
   expect_bird_in_plain_sight(tab, twin, window)
 }
@@ -477,11 +476,11 @@ test "in a window of any usual shape, the whole cave shows the bird in its farth
     // Two of the corners are tried in a hunt, and two in free play.
     for key in [if k is 0 | 3 { "f" } else { "h" }, "m", "w"] { tab.press(key) }
     var twin = Game(1, sketch: corner_of_grid(k))
-    play(tab, edit twin, 120, settings: whole_cave)
+    look_after(tab, edit twin, pulled_back, frames: 120)
     for window in (windows[..] + phones + [(480, 320), (960, 600)]).map(size_of) {
       resize(tab, window)
       twin.resize(window.x / window.y)
-      play(tab, edit twin, 3, settings: whole_cave)
+      look_after(tab, edit twin, pulled_back, frames: 3)
       expect_bird_in_plain_sight(tab, twin, window)
     }
 

@@ -39,8 +39,8 @@ pub fn figures(tab: BrowserTab) -> List<Text> { tab.texts(css(".figures li")) }
 
 pub fn is_on(tab: BrowserTab, tool: Str) -> Bool { tab.attribute(tool, "aria-pressed") == "true" }
 
-// Lets the same frames pass in the page and its twin, and draws the last of them.
-pub fn play(tab: BrowserTab, edit twin: Game, frames: Int, settings: Settings = Settings {}) {
+// Lets the same frames pass in the page and its twin, at 60 a second, and draws the last of them.
+pub fn look_after(tab: BrowserTab, edit twin: Game, settings: Settings, frames: Int) {
   for _ in 0..frames { twin.advance(1.0 / 60.0, settings) }
   wait(1s * (frames - 2) / 60)
   look(tab)

@@ -3,15 +3,15 @@ import shading { Vec2, vec2 }
 import test_tabs { BrowserTab, becomes_true, css, wait }
 import ./app { FirstCave }
 import ./carving { Sketch }
-import ./game { Game, Settings }
+import ./game { Game }
 import ./test_caves { Box, cell, hall, short_wall, sketch_of }
+import ./test_games { guided, pulled_back }
 import ./test_pages {
-  PlainRoom, figures, hue_at, hunt_in_room, is_on, look, open_cave, open_window, play, reload,
+  PlainRoom, figures, hue_at, hunt_in_room, is_on, look, open_cave, open_window, look_after, reload,
 }
 
 with test_tabs
 
-const guided = Settings { flies_itself: false }
 const start: Vec2 = vec2(130.5, 130.5)
 const nest: Vec2 = vec2(170.5, 130.5)
 
@@ -80,11 +80,11 @@ test "W draws a straight, dotted line across an open room, costs nothing, and ta
     with FirstCave = PlainRoom {} {
   set_time_limit(8m)
   var (tab, twin) = open_hunt()
-  play(tab, edit twin, 180, settings: guided)
+  look_after(tab, edit twin, guided, frames: 180)
   expect chalk(tab, twin).is_empty() and not is_on(tab, "Show the way")
 
   tab.press("w")
-  play(tab, edit twin, 60, settings: guided)
+  look_after(tab, edit twin, guided, frames: 60)
   line = chalk(tab, twin)
   expect_dotted_line(twin, line)
   expect line.all(place => (place.y - start.y).abs() < 1)
@@ -98,12 +98,12 @@ test "W draws a straight, dotted line across an open room, costs nothing, and ta
 test "the line passes a wall that has been heard" with FirstCave = WalledRoom {} {
   set_time_limit(8m)
   var (tab, twin) = open_hunt()
-  play(tab, edit twin, 120, settings: guided)
+  look_after(tab, edit twin, guided, frames: 120)
 
   // The wall's own arc may still be white hot.
   before = chalk(tab, twin)
   tab.press("w")
-  play(tab, edit twin, 3, settings: guided)
+  look_after(tab, edit twin, guided, frames: 3)
   line = chalk(tab, twin).filter(place => not before.has(place))
   expect expect_dotted_line(twin, line) < 70
   expect line.all(place => short_wall.distance(place) > 4)
@@ -117,14 +117,14 @@ test "the line follows the bird, and is plain to see in the whole cave"
   tab.finger_down(css("canvas"), 216.0, 75.0)
   tab.finger_up()
   twin.point(vec2(216, 75) / window)
-  play(tab, edit twin, 360, settings: guided)
+  look_after(tab, edit twin, guided, frames: 360)
   expect (twin.world.bird.place - vec2(130.5, 100.5)).length() < 0.1
   line = chalk(tab, twin)
   expect expect_dotted_line(twin, line) < 60
   expect line.all(place => (place - start).length() > 10)
 
   tab.press("m")
-  play(tab, edit twin, 100, settings: Settings { ..guided, shows_whole_cave: true })
+  look_after(tab, edit twin, pulled_back, frames: 100)
   expect twin.view().size.x > 448
   expect_dotted_line(twin, chalk(tab, twin))
 }
@@ -141,17 +141,17 @@ test "a hunt with the line still counts, and the line is gone until the next one
   // Back at the start, there'd be room for a line. The camera has pulled back by then.
   twin.point(vec2(296, 135) / window)
   while twin.world.homecoming is none { twin.advance(1.0 / 60.0, guided) }
-  play(tab, edit twin, 200, settings: guided)
+  look_after(tab, edit twin, guided, frames: 200)
   back = pixel_of(twin, start)
   tab.finger_down(css("canvas"), F64(back.x), F64(back.y))
   tab.finger_up()
   twin.point(back / window)
-  play(tab, edit twin, 300, settings: guided)
+  look_after(tab, edit twin, guided, frames: 300)
   expect chalk(tab, twin).is_empty() and is_on(tab, "Show the way")
 
   tab.click("Hunt again")
   twin.start_hunt()
-  play(tab, edit twin, 60, settings: guided)
+  look_after(tab, edit twin, guided, frames: 60)
   expect_dotted_line(twin, chalk(tab, twin))
 }
 
