@@ -1,14 +1,13 @@
 import shading { Vec2, vec2 }
-import test_tabs {
-  BoundingBox, BrowserTab, TestColor, becomes_true, css, open_blank_tab, role, wait,
-}
-import ./carving { Sketch }
+import test_tabs { BrowserTab, TestColor, becomes_true, css, open_blank_tab, role, wait }
+import ./carving
 import ./game { Settings }
 import ./grid
 import ./test_caves { Box, cell, hall, sketch_of, without_sealed_chamber }
 import ./test_games { frame, guided, left_alone, play }
 import ./test_pages {
-  covers, figures, hue_at, hues_at, is_on, look, open_cave, open_window, look_after, windows,
+  covers, figures, hue_at, hues_at, is_on, look, look_after, open_cave, open_window, resize,
+  trace_of, windows,
 }
 
 with test_tabs
@@ -26,7 +25,7 @@ test "the figures and the trace follow the first click" {
   expect figures(tab)[2] == "{echoes.size} arcs"
   expect tab.count(css("line.wall")) == echoes.count(echo => not echo.is_double) > 0
   expect tab.count(css("line.phantom")) == echoes.count(echo => echo.is_double) > 0
-  expect (tab.attribute(css("polyline"), "points") else "").words().list().size > 130
+  expect trace_of(tab).size > 130
 }
 
 test "each key and button does its job" {
@@ -112,8 +111,7 @@ test "the words and buttons fit a phone" {
 
 test "help that's taller than the window opens at its beginning" {
   set_time_limit(8m)
-  tab = open_window(667, 331)
-  wait(50ms)
+  tab = open_cave(window: vec2(667, 331))
   tab.click("Help")
   wait(500ms)
   expect tab.bounding_box(css("h2")).y > tab.bounding_box(css("dialog")).y
@@ -157,7 +155,7 @@ test "a surplus of air glows cyan and a lack of it doesn't, and the bird faces i
 
   // A ripple moves quickly, so the twin has to catch up to the very tick that the trace has
   // reached.
-  ticks = (tab.attribute(css("polyline"), "points") else "").words().list().size
+  ticks = trace_of(tab).size
   while twin.world.ear.readings.size < ticks { twin.advance(1.0 / 60.0, left_alone) }
   bird = twin.world.bird
   eastward = List.filled_by(20, k => bird.perch + 8 + k)
@@ -354,7 +352,7 @@ fn draw_both(one: BrowserTab, other: BrowserTab) {
 test "in the dark, no pixel of the whole cave depends on its sealed chamber"
     with FirstCave = Sketches { waiting: [none, without_sealed_chamber(carving.carve(1))] } {
   set_time_limit(12m)
-  (one, other) = (open_window(100, 100), open_window(100, 100))
+  (one, other) = (open_window(vec2(100, 100)), open_window(vec2(100, 100)))
 
   // Pulled back, the window is as wide as the grid, which lies across its middle.
   whole = Box { left: 0, top: 21, right: 100, bottom: 79 }
@@ -378,7 +376,7 @@ const next_door = Box { left: 146, top: 110, right: 170, bottom: 180 }
 test "neither a ripple nor its arc shows a chamber that's one cell behind the wall"
     with FirstCave = Sketches { waiting: [sketch_of([room, next_door]), sketch_of([room])] } {
   set_time_limit(12m)
-  (one, other) = (open_window(432, 270), open_window(432, 270))
+  (one, other) = (open_window(vec2(432, 270)), open_window(vec2(432, 270)))
 
   // The ripple is at the wall.
   wait(180ms)
@@ -399,7 +397,7 @@ test "an open chamber doesn't show before a ripple has reached it"
       waiting: [sketch_of([room, tunnel, tunnel_end]), sketch_of([room, tunnel])],
     } {
   set_time_limit(12m)
-  (one, other) = (open_window(160, 100), open_window(160, 100))
+  (one, other) = (open_window(vec2(160, 100)), open_window(vec2(160, 100)))
 
   // This has the bird, the tunnel's north wall, and the chamber's mouth.
   west = Box { left: 0, top: 34, right: 84, bottom: 52 }
@@ -433,15 +431,13 @@ fn shows_arrow(tab: BrowserTab, window: Vec2, way: Vec2) -> Bool {
 test "on a phone, the trace doesn't hide the arrow to a nest that's below"
     with FirstCave = Sketches { waiting: [nest_at(0, 200)] } {
   set_time_limit(8m)
-  tab = open_window(390, 664)
-  wait(50ms)
+  tab = open_cave(window: vec2(390, 664))
   expect shows_arrow(tab, vec2(390, 664), vec2(0, 1))
 }
 
 test "on a phone that's on its side, the caption doesn't lie across the bird" {
   set_time_limit(8m)
-  tab = open_window(667, 331)
-  wait(50ms)
+  tab = open_cave(window: vec2(667, 331))
   expect not covers(tab.bounding_box(css(".caption")), vec2(667, 331) / 2, margin: 20.0)
 }
 
@@ -449,21 +445,21 @@ test "in a window of any usual shape, the words fit, and leave the bird and the 
     with FirstCave = Sketches { waiting: [nest_at(0, 200), nest_at(-200, 90)] } {
   set_time_limit(12m)
   for way in [vec2(0, 200), vec2(-200, 90)] {
-    tab = open_window(800, 500)
-    wait(50ms)
+    tab = open_cave()
 
     // The bird stays put, and its first ripple dies away, since that would tint the arrow.
     tab.press("f")
     wait(3s)
-    for (width, height) in windows {
-      tab.resize(width, height)
-      window = vec2(F32(width), F32(height))
+    for window in windows {
+      resize(tab, window)
 
       // The camera lets the bird get 12 cells from the middle, and its wings reach 6 more.
       leeway = 18 * F64((window.x * window.y / (216 * 135)).sqrt())
       for part in ["header", "nav", "figure", ".caption"] {
         box = tab.bounding_box(css(part))
-        expect box.x >= 0 and box.x + box.width <= F64(width) and box.y + box.height <= F64(height)
+        expect box.x >= 0
+          and box.x + box.width <= F64(window.x)
+          and box.y + box.height <= F64(window.y)
         expect not covers(box, window / 2, margin: leeway)
       }
 

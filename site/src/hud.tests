@@ -1,7 +1,9 @@
 import test_tabs { BoundingBox, BrowserTab, TestColor, becomes_true, css, wait }
 import ./game { Game }
 import ./test_games { left_alone, play }
-import ./test_pages { hue_at, is_inside, look, open_cave, open_window }
+import ./test_pages {
+  figures, hue_at, is_inside, look, open_cave, phone_on_its_side, tools_that_are_on, trace_of,
+}
 
 with test_tabs
 
@@ -11,10 +13,7 @@ with test_tabs
 data Progress { figures: List<Text>, ticks: Int }
 
 fn progress_in(tab: BrowserTab) -> Progress {
-  Progress {
-    figures: tab.texts(css(".figures li")),
-    ticks: (tab.attribute(css("polyline"), "points") else "").words().list().size,
-  }
+  Progress { figures: figures(tab), ticks: trace_of(tab).size }
 }
 
 fn progress_of(twin: Game) -> Progress {
@@ -28,12 +27,6 @@ fn progress_of(twin: Game) -> Progress {
     ],
     ticks: world.ear.readings.size,
   }
-}
-
-fn tools_that_are_on(tab: BrowserTab) -> List<Text> {
-  commands
-    .map(command => command.label)
-    .filter(label => tab.count(css("nav [aria-label='{label}'][aria-pressed='true']")) == 1)
 }
 
 // A page that has just loaded, and a twin of its game that's at the same tick.
@@ -215,8 +208,7 @@ test "the help fits a window of any shape" {
 
 test "the keys scroll the help's text as soon as it opens" {
   set_time_limit(8m)
-  tab = open_window(844, 390)
-  wait(50ms)
+  tab = open_cave(window: phone_on_its_side)
   tab.press("?")
   wait(500ms)
   close = tab.bounding_box("Close")

@@ -1,5 +1,5 @@
-import test_tabs { BrowserTab, css, role, wait }
-import ./test_pages { figures, is_on, open_cave, read_logbook, reload, save_best }
+import test_tabs { BrowserTab, role, wait }
+import ./test_pages { figures, is_on, open_cave, reload, save_best, trace_of }
 
 with test_tabs
 
@@ -8,8 +8,6 @@ fn enter(tab: BrowserTab, text: Str) {
   tab.press("enter")
   wait(100ms)
 }
-
-fn trace_of(tab: BrowserTab) -> Text? { tab.attribute(css("polyline"), "points") }
 
 test "only a cave's number is taken, and the cave waits meanwhile" {
   set_time_limit(8m)

@@ -1,6 +1,6 @@
 // Hunting by touch, on a small screen.
 import shading { Vec2, vec2 }
-import test_tabs { BoundingBox, BrowserTab, becomes_true, css, open_blank_tab, wait }
+import test_tabs { BoundingBox, BrowserTab, becomes_true, css, wait }
 import ./app { FirstCave }
 import ./camera { Camera }
 import ./carving { Sketch }
@@ -9,31 +9,12 @@ import ./hud
 import ./test_caves { Box, cell, sketch_of }
 import ./test_games { pulled_back }
 import ./test_pages {
-  PlainRoom, covers, figures, hue_at, hunt_in_room, is_inside, is_on, look, look_after, press_east,
-  save_best, windows,
+  PlainRoom, covers, figures, hue_at, hunt_in_room, is_inside, is_on, look, look_after, open_phone,
+  phone_on_its_side, phones, press_east, resize, save_best, tools_that_are_on, upright_phone,
+  usual_window, windows,
 }
 
 with test_tabs
-
-const phones = [(390, 844), (844, 390)]
-
-fn open_phone(window: Vec2, browser: Str = "tab") -> BrowserTab {
-  tab = open_blank_tab(browser: browser)
-  tab.add_gpu()
-  tab.add_touch_screen()
-  resize(tab, window)
-  tab.visit("/")
-  tab.set_gpu_drawing(false)
-  tab.set_frame_rate(20)
-  wait(100ms)
-  tab
-}
-
-fn size_of(window: (Int, Int)) -> Vec2 { vec2(F32(window.0), F32(window.1)) }
-
-fn resize(tab: BrowserTab, window: Vec2) {
-  tab.resize(window.x.to_int() else never, window.y.to_int() else never)
-}
 
 // All of these are inside the window, and none covers another.
 fn expect_to_fit(tab: BrowserTab, selector: Str, window: Vec2) {
@@ -60,8 +41,8 @@ fn expect_bird_clear(tab: BrowserTab, window: Vec2) {
 
 test "touch alone begins a hunt, clicks, steers, and chooses the last of 50 caves" {
   set_time_limit(12m)
-  window = size_of(phones[each(0, 1)])
-  tab = open_phone(window)
+  window = phones[each(0, 1)]
+  tab = open_phone(window: window)
   for cave in 1..=50 { save_best(tab, cave * 199, 14, 40, 10, 300) }
   expect_bird_clear(tab, window)
   tab.tap("Hunt")
@@ -104,8 +85,8 @@ fn shows_line(tab: BrowserTab, window: Vec2) -> Bool {
 
 test "touch alone begins a hunt, and turns the line on and off" with FirstCave = PlainRoom {} {
   set_time_limit(12m)
-  window = size_of([(320, 480), (390, 844), (844, 390)][each(0..3)])
-  tab = open_phone(window)
+  window = each(vec2(320, 480), upright_phone, phone_on_its_side)
+  tab = open_phone(window: window)
   tab.tap("Hunt")
   wait(3s)
   for is_shown in [true, false] {
@@ -119,8 +100,8 @@ test "touch alone begins a hunt, and turns the line on and off" with FirstCave =
 test "in a window of any usual shape, a hunt's words and buttons fit, and leave the bird clear"
     with FirstCave = PlainRoom {} {
   set_time_limit(12m)
-  tab = open_phone(vec2(800, 500))
-  shapes = (windows[..] + phones).map(size_of)
+  tab = open_phone(window: usual_window)
+  shapes = windows + phones
   for key in ["h", "f"] {
     tab.press(key)
     wait(100ms)
@@ -166,8 +147,8 @@ fn lift_both(tab: BrowserTab) {
 
 test "a pinch on the logbook or the help leaves every button in view, and one finger still scrolls" {
   set_time_limit(12m)
-  window = vec2(390, 844)
-  tab = open_phone(window)
+  window = upright_phone
+  tab = open_phone(window: window)
   for cave in 1..=50 { save_best(tab, cave * 199, 14, 40, 10, 300) }
   tab.tap("Hunt")
   for (panel, text, piece) in [
@@ -193,8 +174,8 @@ test "a pinch on the logbook or the help leaves every button in view, and one fi
 
 test "no pinch moves the page, whatever it begins on" {
   set_time_limit(12m)
-  window = size_of(phones[each(0, 1)])
-  tab = open_phone(window)
+  window = phones[each(0, 1)]
+  tab = open_phone(window: window)
   save_best(tab, 7, 14, 40, 10, 300)
   page = tab.bounding_box(css("main"))
   for (key, parts) in [
@@ -249,7 +230,7 @@ fn shows_goal(tab: BrowserTab, x: F64, y: F64) -> Bool {
 
 test "while one finger steers, another works the buttons, and doesn't steer or click" {
   set_time_limit(12m)
-  tab = open_phone(vec2(390, 844))
+  tab = open_phone()
   tab.tap("Hunt")
   wait(3s)
   tab.finger_down(css("canvas"), 195.0, 422.0)
@@ -271,7 +252,7 @@ test "while one finger steers, another works the buttons, and doesn't steer or c
 
 test "with no finger on the cave, a tap, a click of the mouse and Enter each count once" {
   set_time_limit(12m)
-  tab = open_phone(vec2(390, 844))
+  tab = open_phone()
   for way in ["tap", "mouse", "enter"] {
     for is_slow in [true, false] {
       match way {
@@ -294,9 +275,7 @@ fn tap_cave(tab: BrowserTab, keeps_finger_down: Bool) {
 
 // What the buttons can change.
 fn state_of(tab: BrowserTab) -> List<Text> {
-  hud.commands.map(command => command.label).filter(label => {
-    tab.count(css("nav [aria-label='{label}'][aria-pressed='true']")) == 1
-  })
+  tools_that_are_on(tab)
     + figures(tab)[..1]
     + tab.texts(css("h2, .trouble, .caption, main:has(.clicker) li.air"))
 }
@@ -331,8 +310,8 @@ test "every button does just the same for a second finger as for a finger that's
   set_time_limit(20m)
   var seen = Set<Text>()
   for k, round in rounds {
-    alone = open_phone(vec2(390, 844), browser: "alone {k}")
-    second = open_phone(vec2(390, 844), browser: "second {k}")
+    alone = open_phone(browser: "alone {k}")
+    second = open_phone(browser: "second {k}")
     for tab in [alone, second] {
       save_best(tab, 7, 14, 40, 10, 300)
       tab.press(if round.is_hunt { "h" } else { "f" })
@@ -361,7 +340,7 @@ test "every button does just the same for a second finger as for a finger that's
 
 test "the finger on the cave goes on steering after a tap on any button that opens nothing" {
   set_time_limit(12m)
-  tab = open_phone(vec2(390, 844))
+  tab = open_phone()
   tap_cave(tab, keeps_finger_down: true)
   for k, command in hud.commands.filter(command => command.id is not (:click | :logbook | :help)) {
     tap_with_second_finger(tab, command.label)
@@ -374,7 +353,7 @@ test "the finger on the cave goes on steering after a tap on any button that ope
 
 test "“Let it fly” is on at a second finger's tap, and takes over once the first is lifted" {
   set_time_limit(12m)
-  tab = open_phone(vec2(390, 844))
+  tab = open_phone()
   tab.tap("Hunt")
   tab.finger_down(css("canvas"), 60.0, 250.0)
   tap_with_second_finger(tab, "Let it fly")
@@ -385,7 +364,7 @@ test "“Let it fly” is on at a second finger's tap, and takes over once the f
 
 test "a tap counts whichever finger came first, but a slide or a pinch presses nothing" {
   set_time_limit(12m)
-  tab = open_phone(vec2(390, 844))
+  tab = open_phone()
   save_best(tab, 7, 14, 40, 10, 300)
   hold_second_finger(tab, "Slow motion")
   tap_cave(tab, keeps_finger_down: false)
@@ -426,8 +405,8 @@ fn expect_bird_in_plain_sight(tab: BrowserTab, twin: Game, window: Vec2) {
 
 test "on a phone that's on its side, the whole cave shows the bird at cave 1's south wall" {
   set_time_limit(12m)
-  window = vec2(844, 390)
-  tab = open_phone(window)
+  window = phone_on_its_side
+  tab = open_phone(window: window)
   tab.set_frame_rate(60)
   wait(50ms)
   for button in ["Hunt", "Whole cave", "Show the way"] { tab.tap(button) }
@@ -469,7 +448,7 @@ test "in a window of any usual shape, the whole cave shows the bird in its farth
     with FirstCave = Corners {} {
   set_time_limit(20m)
   for k in 0..corners.size {
-    tab = open_phone(vec2(800, 500))
+    tab = open_phone(window: usual_window)
     tab.set_frame_rate(60)
     wait(50ms)
 
@@ -477,7 +456,7 @@ test "in a window of any usual shape, the whole cave shows the bird in its farth
     for key in [if k is 0 | 3 { "f" } else { "h" }, "m", "w"] { tab.press(key) }
     var twin = Game(1, sketch: corner_of_grid(k))
     look_after(tab, edit twin, pulled_back, frames: 120)
-    for window in (windows[..] + phones + [(480, 320), (960, 600)]).map(size_of) {
+    for window in windows + phones + [vec2(480, 320), vec2(960, 600)] {
       resize(tab, window)
       twin.resize(window.x / window.y)
       look_after(tab, edit twin, pulled_back, frames: 3)

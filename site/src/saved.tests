@@ -1,7 +1,8 @@
-import test_tabs { BrowserTab, becomes_true, css, open_blank_tab, wait }
+import test_tabs { BrowserTab, becomes_true, css, wait }
 import ./app { FirstCave }
 import ./test_pages {
-  PlainRoom, figures, hunt_in_room, is_on, open_cave, press_east, read_logbook, reload, save_best,
+  PlainRoom, figures, hunt_in_room, is_on, open_cave, open_window, press_east, read_logbook, reload,
+  save_best, usual_window,
 }
 
 with test_tabs
@@ -99,12 +100,7 @@ const cant_read = "Some of what this browser saved can't be read."
 test "if the browser won't save, the logbook says so, and keeps the bests while the page is open"
     with FirstCave = PlainRoom {} {
   set_time_limit(8m)
-  tab = open_blank_tab()
-  tab.add_gpu()
-  tab.resize(800, 500)
-  tab.set_storage_full(true)
-  tab.visit("/")
-  tab.set_gpu_drawing(false)
+  tab = open_window(usual_window, is_storage_full: true)
   tab.set_frame_rate(20)
   wait(100ms)
   expect read_logbook(tab) == [wont_save]

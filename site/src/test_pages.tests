@@ -1,32 +1,58 @@
 // Opens the page, beside a twin of its game that says where everything ought to be.
 import json
-import shading { Vec2 }
+import shading { Vec2, vec2 }
 import test_tabs { BoundingBox, BrowserTab, becomes_true, css, open_blank_tab, wait }
 import ./app { FirstCave }
 import ./camera { Clearing }
 import ./carving { Sketch }
 import ./game { Game, Settings }
+import ./hud
 import ./test_caves { cell, hall, sketch_of }
 
-const window: Vec2 = shading.vec2(800, 500)
+// ## Opening the page
 
-// Drawing is slow without a real GPU, so it's off until a test looks.
-pub fn open_cave() -> BrowserTab {
-  tab = open_window(800, 500)
+pub const usual_window: Vec2 = vec2(800, 500)
+pub const upright_phone: Vec2 = vec2(390, 844)
+pub const phone_on_its_side: Vec2 = vec2(844, 390)
+pub const phones = [upright_phone, phone_on_its_side]
+
+// Drawing is slow without a real GPU, so it's off until a test looks. Tabs of the same `browser`
+// share what's saved.
+pub fn open_window(
+  window: Vec2,
+  has_touch_screen: Bool = false,
+  is_storage_full: Bool = false,
+  browser: Str = "tab",
+) -> BrowserTab {
+  tab = open_blank_tab(browser: browser)
+  tab.add_gpu()
+  if has_touch_screen { tab.add_touch_screen() }
+  if is_storage_full { tab.set_storage_full(true) }
+  resize(tab, window)
+  tab.visit("/")
+  tab.set_gpu_drawing(false)
+  tab
+}
+
+// This and `open_phone` also wait for the game's first frames.
+pub fn open_cave(window: Vec2 = usual_window) -> BrowserTab {
+  tab = open_window(window)
   wait(50ms)
   tab
 }
 
-pub fn open_window(width: Int, height: Int) -> BrowserTab {
-  // Chromium won't make a window any smaller.
-  require width >= 100 and height >= 100
-
-  tab = open_blank_tab()
-  tab.add_gpu()
-  tab.resize(width, height)
-  tab.visit("/")
-  tab.set_gpu_drawing(false)
+pub fn open_phone(window: Vec2 = upright_phone, browser: Str = "tab") -> BrowserTab {
+  tab = open_window(window, has_touch_screen: true, browser: browser)
+  tab.set_frame_rate(20)
+  wait(100ms)
   tab
+}
+
+pub fn resize(tab: BrowserTab, window: Vec2) {
+  // Chromium won't make a window any smaller.
+  require window.x >= 100 and window.y >= 100
+
+  tab.resize(window.x.to_int() else never, window.y.to_int() else never)
 }
 
 pub fn reload(tab: BrowserTab) {
@@ -35,9 +61,24 @@ pub fn reload(tab: BrowserTab) {
   wait(200ms)
 }
 
+// ## Reading the page
+
 pub fn figures(tab: BrowserTab) -> List<Text> { tab.texts(css(".figures li")) }
 
 pub fn is_on(tab: BrowserTab, tool: Str) -> Bool { tab.attribute(tool, "aria-pressed") == "true" }
+
+pub fn tools_that_are_on(tab: BrowserTab) -> List<Text> {
+  hud.commands
+    .map(command => command.label)
+    .filter(label => tab.count(css("nav [aria-label='{label}'][aria-pressed='true']")) == 1)
+}
+
+// The points of “What the bird feels”, which has one for each tick since the last click.
+pub fn trace_of(tab: BrowserTab) -> List<Text> {
+  (tab.attribute(css("polyline"), "points") else "").words().list().map(point => "{point}")
+}
+
+// ## The picture
 
 // Lets the same frames pass in the page and its twin, at 60 a second, and draws the last of them.
 pub fn look_after(tab: BrowserTab, edit twin: Game, settings: Settings, frames: Int) {
@@ -59,7 +100,7 @@ pub type Hue = dark | white | green | cyan | violet | gold | red | blue | gray
 
 // The hues in the picture at a place in the cave, and one pixel to each side.
 pub fn hues_at(tab: BrowserTab, twin: Game, place: Vec2) -> List<Hue> {
-  middle = (place - twin.view().top_left) / twin.view().size * window
+  middle = (place - twin.view().top_left) / twin.view().size * usual_window
   [(0, 0), (1, 0), (-1, 0), (0, 1), (0, -1)].map(
     ((x, y)) => hue_at(tab, F64(middle.x) + F64(x), F64(middle.y) + F64(y))
   )
@@ -85,8 +126,9 @@ fn hue_of(r: Int, g: Int, b: Int) -> Hue {
 
 // ## Layout
 
-pub const windows = [
-  (320, 480), (360, 640), (412, 780), (568, 300), (667, 331), (740, 340), (932, 400), (800, 500),
+pub const windows: List<Vec2> = [
+  vec2(320, 480), vec2(360, 640), vec2(412, 780), vec2(568, 300), vec2(667, 331), vec2(740, 340),
+  vec2(932, 400), vec2(800, 500),
 ]
 
 pub fn covers(box: BoundingBox, at: Vec2, margin: F64 = 0.0) -> Bool {

@@ -7,7 +7,7 @@ import ./game { Game }
 import ./test_caves { Box, cell, hall, short_wall, sketch_of }
 import ./test_games { guided, pulled_back }
 import ./test_pages {
-  PlainRoom, figures, hue_at, hunt_in_room, is_on, look, open_cave, open_window, look_after, reload,
+  PlainRoom, figures, hue_at, hunt_in_room, is_on, look, look_after, open_cave, reload,
 }
 
 with test_tabs
@@ -28,8 +28,7 @@ WalledRoom is FirstCave {
 
 // The page, and a twin of its game that says where the camera is.
 fn open_hunt() -> (BrowserTab, Game) {
-  tab = open_window(432, 270)
-  wait(50ms)
+  tab = open_cave(window: window)
   tab.press("h")
   var twin = Game(1, sketch: FirstCave.sketch())
   twin.start_hunt()
@@ -181,8 +180,7 @@ test "left alone with the line on, the bird flies as it always has, and a reload
 
 test "in the whole of cave 3, the line runs east along the tunnel that the bird has just flown" {
   set_time_limit(20m)
-  tab = open_window(960, 600)
-  wait(50ms)
+  tab = open_cave(window: vec2(960, 600))
   for key in ["f", "n", "n", "m", "w"] { tab.press(key) }
   tab.set_frame_rate(20)
   wait(2s)
