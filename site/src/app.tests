@@ -5,10 +5,9 @@ import ./game { Settings }
 import ./grid
 import ./test_caves { Box, cell, hall, sketch_of, without_sealed_chamber }
 import ./test_games { frame, guided, left_alone, play }
-import ./test_pages {
-  covers, figures, hue_at, hues_at, is_on, look, look_after, open_cave, open_window, resize,
-  trace_of, windows,
-}
+import ./test_layouts { covers, expect_bird_clear, windows }
+import ./test_pages { figures, is_on, open_cave, open_window, resize, trace_of }
+import ./test_pictures { expect_goal, hue_at, hues_at, look, look_after }
 
 with test_tabs
 
@@ -245,11 +244,7 @@ test "a finger goes on guiding the bird after another has brushed the screen" {
   wait(50ms)
   tab.finger_up(finger: 2)
   tab.finger_move(css("canvas"), 600.0, 350.0)
-  look(tab)
-
-  // The ring that marks the bird's goal has a radius of about seven pixels.
-  expect [606.0, 607.0, 608.0].any(x => hue_at(tab, x, 350.0) == :white)
-  expect [206.0, 207.0, 208.0].all(x => hue_at(tab, x, 250.0) == :dark)
+  expect_goal(tab, at: (600, 350), not_at: (200, 250))
 }
 
 test "the whole cave shows only the nest and the map, until the rock is shown" {
@@ -452,17 +447,7 @@ test "in a window of any usual shape, the words fit, and leave the bird and the 
     wait(3s)
     for window in windows {
       resize(tab, window)
-
-      // The camera lets the bird get 12 cells from the middle, and its wings reach 6 more.
-      leeway = 18 * F64((window.x * window.y / (216 * 135)).sqrt())
-      for part in ["header", "nav", "figure", ".caption"] {
-        box = tab.bounding_box(css(part))
-        expect box.x >= 0
-          and box.x + box.width <= F64(window.x)
-          and box.y + box.height <= F64(window.y)
-        expect not covers(box, window / 2, margin: leeway)
-      }
-
+      expect_bird_clear(tab, window)
       expect shows_arrow(tab, window, way)
     }
 

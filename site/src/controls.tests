@@ -1,13 +1,11 @@
 // A hunt, as it's played on the page.
-import shading { vec2 }
-import test_tabs { BrowserTab, becomes_true, css, role, wait }
+import test_tabs { becomes_true, css, role, wait }
 import ./app { FirstCave }
-import ./game { Game }
 import ./test_games { guided, play }
 import ./test_pages {
-  PlainRoom, figures, hues_at, hunt_in_room, is_on, look, open_cave, look_after, press_east,
-  read_logbook,
+  PlainRoom, close_view, figures, hunt_in_room, is_on, open_cave, press_east, read_logbook,
 }
+import ./test_pictures { hues_at, look_after }
 
 with test_tabs
 
@@ -82,7 +80,7 @@ test "a knock turns the bird red until it wears off, and is counted" {
   tab = open_cave()
   var twin = Game(1)
   twin.start_hunt()
-  twin.point(vec2(0.5 + 100.0 / 216.0, 0.5))
+  twin.point(vec2(0.5 + 100.0 / close_view.x, 0.5))
   tab.press("h")
   press_east(tab, 100)
   look_after(tab, edit twin, guided, frames: 150)
@@ -93,7 +91,7 @@ test "a knock turns the bird red until it wears off, and is counted" {
   expect hues_at(tab, twin, twin.world.bird.place)[0] == :red
 
   press_east(tab, -10)
-  twin.point(vec2(0.5 - 10.0 / 216.0, 0.5))
+  twin.point(vec2(0.5 - 10.0 / close_view.x, 0.5))
   look_after(tab, edit twin, guided, frames: 130)
   expect figures(tab)[3] == "1 knock" and hues_at(tab, twin, twin.world.bird.place)[0] == :white
 }

@@ -1,9 +1,12 @@
+import shading { Vec2, vec2 }
 import test_tabs { BoundingBox, BrowserTab, TestColor, becomes_true, css, wait }
 import ./game { Game }
 import ./test_games { left_alone, play }
+import ./test_layouts { box_of, is_inside }
 import ./test_pages {
-  figures, hue_at, is_inside, look, open_cave, phone_on_its_side, tools_that_are_on, trace_of,
+  figures, open_cave, phone_on_its_side, resize, tools_that_are_on, trace_of, upright_phone,
 }
+import ./test_pictures { expect_goal, look }
 
 with test_tabs
 
@@ -97,11 +100,7 @@ test "a press that's dragged while the help is open doesn't send the bird there"
   tab.point_at(css("dialog"), 100 - box.x, 250 - box.y)
   tab.pointer_up()
   tab.press("escape")
-  look(tab)
-
-  // The ring that marks the bird's goal has a radius of about seven pixels.
-  expect [706.0, 707.0, 708.0].any(x => hue_at(tab, x, 250.0) == :white)
-  expect [106.0, 107.0, 108.0].all(x => hue_at(tab, x, 250.0) == :dark)
+  expect_goal(tab, at: (700, 250), not_at: (100, 250))
 }
 
 type WayOut = close | escape | press_outside
@@ -171,12 +170,12 @@ fn last_key(tab: BrowserTab) -> BoundingBox {
 }
 
 // Opens the help in a window of this size, scrolls to its end, and closes it.
-fn expect_help_to_fit(tab: BrowserTab, width: Int, height: Int) {
-  tab.resize(width, height)
+fn expect_help_to_fit(tab: BrowserTab, window: Vec2) {
+  resize(tab, window)
   tab.press("?")
   wait(500ms)
   panel = tab.bounding_box(css("dialog"))
-  expect is_inside(panel, BoundingBox { x: 0, y: 0, width: F64(width), height: F64(height) })
+  expect is_inside(panel, box_of(window))
   (heading, close) = (tab.bounding_box(css("h2")), tab.bounding_box("Close"))
   expect is_inside(heading, panel) and is_inside(close, panel)
 
@@ -192,8 +191,8 @@ test "the help's heading and all of Close are in view, and scrolling reaches the
   set_time_limit(8m)
   tab = open_cave()
   tab.set_frame_rate(10)
-  for (width, height) in [(960, 600), (390, 844), (844, 390)] {
-    expect_help_to_fit(tab, width, height)
+  for window in [vec2(960, 600), upright_phone, phone_on_its_side] {
+    expect_help_to_fit(tab, window)
   }
 }
 
@@ -202,7 +201,9 @@ test "the help fits a window of any shape" {
   tab = open_cave()
   tab.set_frame_rate(4)
   for width in [100, 200, 320, 568, 1920] {
-    for height in [100, 160, 300, 480, 640, 1080] { expect_help_to_fit(tab, width, height) }
+    for height in [100, 160, 300, 480, 640, 1080] {
+      expect_help_to_fit(tab, vec2(F32(width), F32(height)))
+    }
   }
 }
 

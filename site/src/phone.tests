@@ -8,36 +8,14 @@ import ./game { Game }
 import ./hud
 import ./test_caves { Box, cell, sketch_of }
 import ./test_games { pulled_back }
+import ./test_layouts { covers, expect_bird_clear, expect_to_fit, is_inside, overlays, windows }
 import ./test_pages {
-  PlainRoom, covers, figures, hue_at, hunt_in_room, is_inside, is_on, look, look_after, open_phone,
-  phone_on_its_side, phones, press_east, resize, save_best, tools_that_are_on, upright_phone,
-  usual_window, windows,
+  PlainRoom, east_of_middle, figures, hunt_in_room, is_on, open_phone, phone_on_its_side, phones,
+  press_east, resize, save_best, tools_that_are_on, upright_phone, usual_window,
 }
+import ./test_pictures { hue_at, look_after, look_at_phone, pixel_of, shows_goal }
 
 with test_tabs
-
-// All of these are inside the window, and none covers another.
-fn expect_to_fit(tab: BrowserTab, selector: Str, window: Vec2) {
-  boxes = tab.bounding_boxes(css(selector))
-  for k, box in boxes {
-    expect is_inside(box, BoundingBox { x: 0, y: 0, width: F64(window.x), height: F64(window.y) })
-    expect not boxes[..k].any(other => other.overlaps(box))
-  }
-}
-
-fn expect_bird_clear(tab: BrowserTab, window: Vec2) {
-  expect_to_fit(
-    tab,
-    "header, nav button, figure, .clicker, .caption > p, .caption button:not(.link)",
-    window,
-  )
-
-  // The camera lets the bird get 12 cells from the middle, and its wings reach 6 more.
-  leeway = 18 * F64((window.x * window.y / (216 * 135)).sqrt())
-  for box in tab.bounding_boxes(css("header, nav, figure, .clicker, .caption")) {
-    expect not covers(box, window / 2, margin: leeway)
-  }
-}
 
 test "touch alone begins a hunt, clicks, steers, and chooses the last of 50 caves" {
   set_time_limit(12m)
@@ -74,13 +52,10 @@ test "touch alone begins a hunt, clicks, steers, and chooses the last of 50 cave
 // Whether there's any white on the way to the plain room's nest, from 10 to 30 cells east of the
 // bird.
 fn shows_line(tab: BrowserTab, window: Vec2) -> Bool {
-  tab.set_frame_rate(60)
-  wait(50ms)
-  look(tab)
-  cell_size = F64((window.x * window.y / (216 * 135)).sqrt())
+  look_at_phone(tab)
   List
-    .filled_by(80, k => F64(window.x) / 2 + (10 + F64(k) / 4) * cell_size)
-    .any(x => hue_at(tab, x, F64(window.y) / 2) == :white)
+    .filled_by(80, k => east_of_middle(window, 10 + F64(k) / 4))
+    .any(((x, y)) => hue_at(tab, x, y) == :white)
 }
 
 test "touch alone begins a hunt, and turns the line on and off" with FirstCave = PlainRoom {} {
@@ -215,17 +190,6 @@ fn tap_with_second_finger(tab: BrowserTab, button: Str) {
   wait(100ms)
   tab.finger_up(finger: 2)
   wait(100ms)
-}
-
-// Whether the ring that marks the bird's goal is round this pixel. Its radius is two cells.
-fn shows_goal(tab: BrowserTab, x: F64, y: F64) -> Bool {
-  tab.set_frame_rate(60)
-  wait(50ms)
-  look(tab)
-  tab.set_frame_rate(20)
-  List
-    .filled_by(9, k => tab.color_at(css("canvas"), x + F64(k), y))
-    .any(pixel => min(min(pixel.r, pixel.g), pixel.b) > 110)
 }
 
 test "while one finger steers, another works the buttons, and doesn't steer or click" {
@@ -393,13 +357,12 @@ test "a tap counts whichever finger came first, but a slide or a pinch presses n
 // No panel, word or button is within 15 cells of the bird, which leaves room for its wings and the
 // first dots of its line. `twin` says where the page ought to have drawn it.
 fn expect_bird_in_plain_sight(tab: BrowserTab, twin: Game, window: Vec2) {
-  view = twin.view()
-  bird = (twin.world.bird.place - view.top_left) / view.size * window
+  bird = pixel_of(twin, twin.world.bird.place, window)
 
   // It's white or red, but in a small window it's too thin to fill a pixel.
   expect tab.color_at(css("canvas"), F64(bird.x), F64(bird.y)).r > 110
-  for box in tab.bounding_boxes(css("header, nav, figure, .clicker, .caption")) {
-    expect not covers(box, bird, margin: F64(15 * window.y / view.size.y))
+  for box in overlays(tab) {
+    expect not covers(box, bird, margin: F64(15 * window.y / twin.view().size.y))
   }
 }
 

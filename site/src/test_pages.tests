@@ -1,11 +1,9 @@
-// Opens the page, beside a twin of its game that says where everything ought to be.
+// Opens the page, reads its words, and plays it as a player would.
 import json
 import shading { Vec2, vec2 }
-import test_tabs { BoundingBox, BrowserTab, becomes_true, css, open_blank_tab, wait }
+import test_tabs { BrowserTab, becomes_true, css, open_blank_tab, wait }
 import ./app { FirstCave }
-import ./camera { Clearing }
 import ./carving { Sketch }
-import ./game { Game, Settings }
 import ./hud
 import ./test_caves { cell, hall, sketch_of }
 
@@ -78,69 +76,32 @@ pub fn trace_of(tab: BrowserTab) -> List<Text> {
   (tab.attribute(css("polyline"), "points") else "").words().list().map(point => "{point}")
 }
 
-// ## The picture
+// ## Places in the window
 
-// Lets the same frames pass in the page and its twin, at 60 a second, and draws the last of them.
-pub fn look_after(tab: BrowserTab, edit twin: Game, settings: Settings, frames: Int) {
-  for _ in 0..frames { twin.advance(1.0 / 60.0, settings) }
-  wait(1s * (frames - 2) / 60)
-  look(tab)
-
-  (strip, height) = (tab.bounding_box(css(".clearing")), tab.bounding_box(css("main")).height)
-  twin.keep_bird_in(Clearing.between(F32(strip.y / height), F32((strip.y + strip.height) / height)))
+// It's the size of the picture, which fills the window.
+pub fn window_of(tab: BrowserTab) -> Vec2 {
+  box = tab.bounding_box(css("canvas"))
+  vec2(F32(box.width), F32(box.height))
 }
 
-pub fn look(tab: BrowserTab) {
-  tab.set_gpu_drawing(true)
-  wait(1s * 2 / 60)
-  tab.set_gpu_drawing(false)
+// Close to the bird, the usual window shows this many cells, and one of any other shape as many in
+// all. It's written out, so that a change to the camera is noticed.
+pub const close_view: Vec2 = vec2(216, 135)
+
+pub fn pixels_per_cell(window: Vec2) -> F64 {
+  (F64(window.x * window.y) / F64(close_view.x * close_view.y)).sqrt()
 }
 
-pub type Hue = dark | white | green | cyan | violet | gold | red | blue | gray
-
-// The hues in the picture at a place in the cave, and one pixel to each side.
-pub fn hues_at(tab: BrowserTab, twin: Game, place: Vec2) -> List<Hue> {
-  middle = (place - twin.view().top_left) / twin.view().size * usual_window
-  [(0, 0), (1, 0), (-1, 0), (0, 1), (0, -1)].map(
-    ((x, y)) => hue_at(tab, F64(middle.x) + F64(x), F64(middle.y) + F64(y))
-  )
+// The pixel that's this many cells east of the window's middle.
+pub fn east_of_middle(window: Vec2, cells: F64) -> (F64, F64) {
+  (F64(window.x) / 2 + cells * pixels_per_cell(window), F64(window.y) / 2)
 }
 
-pub fn hue_at(tab: BrowserTab, x: F64, y: F64) -> Hue {
-  pixel = tab.color_at(css("canvas"), x, y)
-  hue_of(Int(pixel.r), Int(pixel.g), Int(pixel.b))
-}
-
-fn hue_of(r: Int, g: Int, b: Int) -> Hue {
-  if max(max(r, g), b) < 32 { return :dark }
-  if min(min(r, g), b) > 170 { return :white }
-  if g > r + 15 and g > b + 15 { return :green }
-  if g > r + 40 and g > 100 { return :cyan }
-  if b > g + 35 and r > g + 15 { return :violet }
-  if r > b + 40 {
-    return if g > b + 15 { :gold } else { :red }
-  }
-
-  if b > r + 15 { :blue } else { :gray }
-}
-
-// ## Layout
-
-pub const windows: List<Vec2> = [
-  vec2(320, 480), vec2(360, 640), vec2(412, 780), vec2(568, 300), vec2(667, 331), vec2(740, 340),
-  vec2(932, 400), vec2(800, 500),
-]
-
-pub fn covers(box: BoundingBox, at: Vec2, margin: F64 = 0.0) -> Bool {
-  box.x - margin < F64(at.x) < box.x + box.width + margin
-    and box.y - margin < F64(at.y) < box.y + box.height + margin
-}
-
-pub fn is_inside(inner: BoundingBox, outer: BoundingBox) -> Bool {
-  outer.x <= inner.x
-    and inner.x + inner.width <= outer.x + outer.width
-    and outer.y <= inner.y
-    and inner.y + inner.height <= outer.y + outer.height
+// Presses the picture this many cells east of the window's middle.
+pub fn press_east(tab: BrowserTab, cells: F64) {
+  (x, y) = east_of_middle(window_of(tab), cells)
+  tab.finger_down(css("canvas"), x, y)
+  tab.finger_up()
 }
 
 // ## Hunts
@@ -150,14 +111,6 @@ pub data PlainRoom {}
 
 pub PlainRoom is FirstCave {
   fn sketch(self) -> Sketch? { Sketch { ..sketch_of([hall]), nest: cell(170, 130) } }
-}
-
-// Presses the picture this many cells east of the window's middle.
-pub fn press_east(tab: BrowserTab, cells: F64) {
-  box = tab.bounding_box(css("canvas"))
-  cell_size = (box.width * box.height / (216 * 135)).sqrt()
-  tab.finger_down(css("canvas"), box.width / 2 + cells * cell_size, box.height / 2)
-  tab.finger_up()
 }
 
 // Begins a hunt in the plain room, makes this many clicks in all, and flies straight home.

@@ -6,9 +6,8 @@ import ./carving { Sketch }
 import ./game { Game }
 import ./test_caves { Box, cell, hall, short_wall, sketch_of }
 import ./test_games { guided, pulled_back }
-import ./test_pages {
-  PlainRoom, figures, hue_at, hunt_in_room, is_on, look, look_after, open_cave, reload,
-}
+import ./test_pages { PlainRoom, figures, hunt_in_room, is_on, open_cave, reload }
+import ./test_pictures { hue_at, look, look_after, pixel_of }
 
 with test_tabs
 
@@ -35,13 +34,9 @@ fn open_hunt() -> (BrowserTab, Game) {
   (tab, twin)
 }
 
-fn pixel_of(twin: Game, place: Vec2) -> Vec2 {
-  (place - twin.view().top_left) / twin.view().size * window
-}
-
 // The places that are white, from west to east, apart from the bird and the nest.
 fn chalk(tab: BrowserTab, twin: Game) -> List<Vec2> {
-  (first, last) = (pixel_of(twin, vec2(120, 94)), pixel_of(twin, vec2(180, 150)))
+  (first, last) = (pixel_of(twin, vec2(120, 94), window), pixel_of(twin, vec2(180, 150), window))
   var places = List<Vec2>()
   for x in first.x.to_int_clamped(0, 432)..last.x.to_int_clamped(0, 432) {
     for y in first.y.to_int_clamped(0, 270)..last.y.to_int_clamped(0, 270) {
@@ -141,7 +136,7 @@ test "a hunt with the line still counts, and the line is gone until the next one
   twin.point(vec2(296, 135) / window)
   while twin.world.homecoming is none { twin.advance(1.0 / 60.0, guided) }
   look_after(tab, edit twin, guided, frames: 200)
-  back = pixel_of(twin, start)
+  back = pixel_of(twin, start, window)
   tab.finger_down(css("canvas"), F64(back.x), F64(back.y))
   tab.finger_up()
   twin.point(back / window)
