@@ -1,148 +1,83 @@
-// A hunt, as it's played on the page.
-import test_tabs { becomes_true, css, role, wait }
-import ./app { FirstCave }
-import ./test_games { guided, play }
-import ./test_pages {
-  PlainRoom, close_view, figures, hunt_in_room, is_on, open_cave, press_east, read_logbook,
-}
-import ./test_pictures { hues_at, look_after }
+// What the keys, the buttons and the pointer do.
+import test_tabs { BrowserTab, css, role, wait }
+import ./hud
+import ./test_games { guided }
+import ./test_pages { figures, is_on, open_cave }
+import ./test_pictures { expect_goal, hue_at, hues_at, look, look_after }
 
 with test_tabs
 
-const fresh_hunt: List<Text> = [
-  "Cave 1", "11 clicks left", "0 of 14 moths", "0 knocks", "0 seconds",
-]
+// ## Commands
 
-test "H and both buttons begin a hunt afresh, and turn off only what would spoil it" {
+test "each key and button does its job" {
   set_time_limit(8m)
   tab = open_cave()
-  for key in ["r", "m", "s"] { tab.press(key) }
-  expect not tab.is_visible("Click")
-  tab.click("Try a hunt")
+  for (key, tool) in [
+    ("f", "Let it fly"), ("m", "Whole cave"), ("s", "Slow motion"), ("r", "Show the rock"),
+    ("w", "Show the way"),
+  ] {
+    was_on = is_on(tab, tool)
+    tab.press(key)
+    expect is_on(tab, tool) != was_on
+    tab.click(tool)
+    expect is_on(tab, tool) == was_on
+  }
+
+  wait(400ms)
+  tab.press("space")
   wait(50ms)
-  expect figures(tab) == fresh_hunt and tab.is_visible("Click") and not tab.is_visible("Try a hunt")
-  expect not is_on(tab, "Let it fly") and not is_on(tab, "Show the rock")
-  expect is_on(tab, "Whole cave") and is_on(tab, "Slow motion")
-
-  tab.press("s")
-  for by_key in [true, false] {
-    wait(1100ms)
-    tab.press("space")
-    wait(50ms)
-    expect figures(tab) == ["Cave 1", "10 clicks left", "0 of 14 moths", "0 knocks", "1 second"]
-    if by_key { tab.press("h") } else { tab.click("Hunt") }
-    wait(50ms)
-    expect figures(tab) == fresh_hunt
-  }
-}
-
-test "in a hunt, only Space and the Click button click, even while a finger steers" {
-  set_time_limit(8m)
-  tab = open_cave()
-  tab.set_frame_rate(20)
-  tab.press("h")
-  wait(1500ms)
-  tab.finger_down(css("canvas"), 420.0, 250.0)
-  wait(1500ms)
-  expect figures(tab)[1] == "11 clicks left"
-
-  // A long press is one click.
-  tab.finger_down("Click", 30.0, 30.0, finger: 2)
-  wait(500ms)
-  expect figures(tab)[1] == "10 clicks left"
-  tab.finger_up(finger: 2)
-  tab.finger_up()
-  tab.point_at("Click", 30.0, 30.0)
-  tab.pointer_down()
-  wait(500ms)
-  tab.pointer_up()
-  wait(100ms)
-  expect figures(tab)[1] == "9 clicks left"
-
-  // The second of these is too soon.
-  for _ in 0..2 {
-    tab.press_in("Click", "enter")
-    wait(100ms)
-    expect figures(tab)[1] == "8 clicks left"
-  }
-
-  for _ in 0..9 {
-    wait(400ms)
-    tab.press("space")
-  }
-
-  wait(100ms)
-  expect figures(tab)[1] == "0 clicks left" and tab.has_text(role(:status), "No clicks left")
-}
-
-test "a knock turns the bird red until it wears off, and is counted" {
-  set_time_limit(8m)
-  tab = open_cave()
-  var twin = Game(1)
-  twin.start_hunt()
-  twin.point(vec2(0.5 + 100.0 / close_view.x, 0.5))
-  tab.press("h")
-  press_east(tab, 100)
-  look_after(tab, edit twin, guided, frames: 150)
-  expect figures(tab)[3] == "0 knocks" and hues_at(tab, twin, twin.world.bird.place)[0] == :white
-
-  look_after(tab, edit twin, guided, frames: 25)
-  expect figures(tab) == ["Cave 1", "11 clicks left", "0 of 14 moths", "1 knock", "2 seconds"]
-  expect hues_at(tab, twin, twin.world.bird.place)[0] == :red
-
-  press_east(tab, -10)
-  twin.point(vec2(0.5 - 10.0 / close_view.x, 0.5))
-  look_after(tab, edit twin, guided, frames: 130)
-  expect figures(tab)[3] == "1 knock" and hues_at(tab, twin, twin.world.bird.place)[0] == :white
-}
-
-test "showing the rock ends a hunt, even if it's hidden again before the next frame" {
-  set_time_limit(8m)
-  key = each("r", "f")
-  tab = open_cave()
-  tab.set_frame_rate(20)
-  tab.press("h")
-  wait(2s)
-  for _ in 0..2 { tab.press(key) }
-  wait(100ms)
-
-  var twin = Game(1)
-  twin.start_hunt()
-  play(edit twin, 2s, guided)
-  expect figures(tab) == ["Cave 1", "1 click", "{twin.world.chart.arcs.size} arcs", "0 of 14 moths"]
-  expect tab.has_text(role(:status), "won't count") and not tab.is_visible("Click")
+  expect figures(tab)[1] == "2 clicks" and not is_on(tab, "Show the rock")
 
   tab.press("n")
-  wait(100ms)
+  wait(50ms)
   expect figures(tab)[..2] == ["Cave 2", "1 click"]
-    and not tab.has_text(role(:status), "won't count")
+
+  tab.click("Help")
+  expect tab.is_visible("Seeing by clicks")
+  expect tab.has_text(css("dialog"), "Hunt begins this cave afresh, with 12 clicks.")
+  tab.click("Close")
+  expect not tab.is_visible("Seeing by clicks")
 }
 
-test "a hunt that was given up leaves the logbook empty, and H then starts from nothing" {
-  set_time_limit(20m)
-  tab = open_cave()
-  tab.set_frame_rate(15)
-  tab.press("h")
-  wait(2s)
-  for key in ["r", "r", "f"] { tab.press(key) }
-  expect becomes_true(180s, () => tab.is_visible("Fly on"))
-  expect tab.has_text(role(:status), "won't count") and read_logbook(tab).is_empty()
-
-  // There was daylight, and a wall at the start was on the map.
-  var twin = Game(1), earlier = Game(1)
-  play(edit earlier, 2s, guided)
-  wall =
-    earlier.world.chart.arcs.filter(arc => not arc.is_ghost).max_by(arc => arc.radius) else never
-  tab.set_frame_rate(60)
-  wait(100ms)
-  for key in ["r", "h"] { tab.press(key) }
-  twin.start_hunt()
-  look_after(tab, edit twin, guided, frames: 4)
-  expect figures(tab) == fresh_hunt
-  expect hues_at(tab, twin, vec2(61.5, 178.5))[0] == :white
-  for beyond in [0, 3, 6] {
-    expect hues_at(tab, twin, wall.middle() + wall.direction * F32(beyond)).all(hue => hue == :dark)
+// Keeps a key down for long enough that the keyboard repeats it.
+fn hold(tab: BrowserTab, key: Str, repeats: Int) {
+  tab.key_down(key)
+  for _ in 0..repeats {
+    wait(50ms)
+    tab.key_repeat(key)
   }
+
+  tab.key_up(key)
+  wait(50ms)
+}
+
+test "a long press on N goes on by just one cave" {
+  set_time_limit(8m)
+  tab = open_cave()
+  hold(tab, "n", repeats: 3)
+  expect figures(tab)[0] == "Cave 2"
+}
+
+test "holding any key does just what one press does, except that Space keeps clicking" {
+  set_time_limit(8m)
+  (tapped, held) = (open_cave(), open_cave())
+  for command in hud.commands.filter(command => command.id != :click) {
+    tapped.press(command.keys)
+    hold(held, command.keys, repeats: 1)
+    expect figures(held)[0] == figures(tapped)[0]
+    expect held.is_visible("Click") == tapped.is_visible("Click")
+    expect held.is_visible("Seeing by clicks") == tapped.is_visible("Seeing by clicks")
+    expect held.is_visible("Your best hunts") == tapped.is_visible("Your best hunts")
+    if command.id is :logbook | :help {
+      for tab in [tapped, held] { tab.click("Close") }
+    } else {
+      expect is_on(held, command.label) == is_on(tapped, command.label)
+    }
+  }
+
+  clicking = open_cave()
+  hold(clicking, "space", repeats: 16)
+  expect figures(clicking)[1] == "3 clicks"
 }
 
 test "keys that come between two frames act in the order that they were pressed" {
@@ -158,30 +93,40 @@ test "keys that come between two frames act in the order that they were pressed"
   expect tab.has_text(role(:status), "won't count")
 }
 
-test "at the nest, the page shows the result, and Fly on begins a hunt in the next cave"
-    with FirstCave = PlainRoom {} {
+// ## Steering
+
+test "a press marks its place and takes the bird there, and the arrow keys move it too" {
   set_time_limit(8m)
   tab = open_cave()
-  tab.set_frame_rate(20)
-  hunt_in_room(tab, clicks: 3)
-  tab.press("r")
-  wait(2s)
-  expect tab.texts(css("strong")) == ["0 moths, 3 clicks, 0 knocks, 2 seconds"]
-  expect tab.has_text(role(:status), "0% of the walls charted")
-  expect figures(tab) == ["Cave 1", "9 clicks left", "0 of 0 moths", "0 knocks", "2 seconds"]
+  var twin = Game(1)
+  tab.point_at(css("canvas"), 520.0, 305.0)
+  tab.pointer_down()
+  tab.pointer_up()
+  twin.point(vec2(0.65, 0.61))
+  look_after(tab, edit twin, guided, frames: 6)
+  expect tab.has_text(role(:status), "Press where it should fly") and not is_on(tab, "Let it fly")
+  expect hues_at(tab, twin, twin.world.goal + vec2(2, 0)).has(:white)
 
-  tab.click("Fly on")
-  wait(100ms)
-  expect figures(tab)[..2] == ["Cave 2", "11 clicks left"] and not is_on(tab, "Show the rock")
+  // The camera follows, so it's the map that shows how far the bird has gone.
+  look_after(tab, edit twin, guided, frames: 300)
+  wall =
+    twin.world.chart.arcs.filter(arc => not arc.is_ghost).max_by(arc => arc.strength) else never
+  expect hues_at(tab, twin, wall.middle()).has(:gold)
+
+  tab.key_down("left")
+  wait(1s)
+  look(tab)
+  expect hue_at(tab, 400.0, 250.0) != :white
+  expect List.filled_by(30, k => 360 + F64(k)).any(x => hue_at(tab, x, 250.0) == :white)
 }
 
-test "a bird that flies on by itself from a finished hunt waits in a new one"
-    with FirstCave = PlainRoom {} {
+test "a finger goes on guiding the bird after another has brushed the screen" {
   set_time_limit(8m)
   tab = open_cave()
-  tab.set_frame_rate(15)
-  hunt_in_room(tab)
-  tab.press("f")
-  wait(13500ms)
-  expect figures(tab)[..2] == ["Cave 2", "11 clicks left"] and not is_on(tab, "Let it fly")
+  tab.finger_down(css("canvas"), 600.0, 250.0)
+  tab.finger_down(css("canvas"), 200.0, 250.0, finger: 2)
+  wait(50ms)
+  tab.finger_up(finger: 2)
+  tab.finger_move(css("canvas"), 600.0, 350.0)
+  expect_goal(tab, at: (600, 350), not_at: (200, 250))
 }

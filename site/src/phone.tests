@@ -1,6 +1,6 @@
 // Hunting by touch, on a small screen.
 import shading { Vec2, vec2 }
-import test_tabs { BoundingBox, BrowserTab, becomes_true, css, wait }
+import test_tabs { BoundingBox, BrowserTab, css, wait }
 import ./app { FirstCave }
 import ./camera { Camera }
 import ./carving { Sketch }
@@ -8,7 +8,7 @@ import ./game { Game }
 import ./hud
 import ./test_caves { Box, cell, sketch_of }
 import ./test_games { pulled_back }
-import ./test_layouts { covers, expect_bird_clear, expect_to_fit, is_inside, overlays, windows }
+import ./test_layouts { covers, expect_bird_clear, expect_to_fit, overlays, windows }
 import ./test_pages {
   PlainRoom, east_of_middle, figures, hunt_in_room, is_on, open_phone, phone_on_its_side, phones,
   press_east, resize, save_best, tools_that_are_on, upright_phone, usual_window,
@@ -16,38 +16,6 @@ import ./test_pages {
 import ./test_pictures { hue_at, look_after, look_at_phone, pixel_of, shows_goal }
 
 with test_tabs
-
-test "touch alone begins a hunt, clicks, steers, and chooses the last of 50 caves" {
-  set_time_limit(12m)
-  window = phones[each(0, 1)]
-  tab = open_phone(window: window)
-  for cave in 1..=50 { save_best(tab, cave * 199, 14, 40, 10, 300) }
-  expect_bird_clear(tab, window)
-  tab.tap("Hunt")
-  wait(500ms)
-  tab.tap("Click")
-  press_east(tab, 45)
-  expect becomes_true(5s, () => figures(tab)[3] == "1 knock")
-  expect figures(tab)[1] == "10 clicks left"
-  expect_bird_clear(tab, window)
-
-  tab.tap("Logbook")
-  wait(500ms)
-  tab.tap("Go")
-  expect_to_fit(tab, "dialog :is(h2, .bests, input, footer button, .trouble)", window)
-  expect not tab.overflows_horizontally(css(".bests"))
-  list = tab.bounding_box(css(".bests"))
-  for _ in 0..30 {
-    tab.finger_down(css(".bests"), 150.0, list.height - 10)
-    tab.finger_move(css(".bests"), 150.0, 10.0)
-    tab.finger_up()
-  }
-
-  expect is_inside(tab.bounding_box("Cave 9950"), list)
-  tab.tap("Cave 9950")
-  wait(100ms)
-  expect figures(tab)[..2] == ["Cave 9950", "11 clicks left"]
-}
 
 // Whether there's any white on the way to the plain room's nest, from 10 to 30 cells east of the
 // bird.

@@ -209,17 +209,3 @@ fn has_chalk(tab: BrowserTab, pixels: Box) -> Bool {
 
   false
 }
-
-test "the help explains the line, and W does nothing while it's open" {
-  set_time_limit(8m)
-  tab = open_cave()
-  tab.click("Help")
-  expect tab.has_text(
-    css("dialog"),
-    "“Show the way” draws a dotted line from the bird to the nest.",
-  )
-  tab.press("w")
-  tab.click("Close")
-  wait(50ms)
-  expect not is_on(tab, "Show the way")
-}

@@ -1,14 +1,30 @@
+// The help, as it's read on the page.
 import shading { Vec2, vec2 }
 import test_tabs { BoundingBox, BrowserTab, TestColor, becomes_true, css, wait }
 import ./game { Game }
+import ./hud
 import ./test_games { left_alone, play }
 import ./test_layouts { box_of, is_inside }
 import ./test_pages {
-  figures, open_cave, phone_on_its_side, resize, tools_that_are_on, trace_of, upright_phone,
+  figures, is_on, open_cave, phone_on_its_side, resize, tools_that_are_on, trace_of, upright_phone,
 }
 import ./test_pictures { expect_goal, look }
 
 with test_tabs
+
+test "the help explains the line, and W does nothing while it's open" {
+  set_time_limit(8m)
+  tab = open_cave()
+  tab.click("Help")
+  expect tab.has_text(
+    css("dialog"),
+    "“Show the way” draws a dotted line from the bird to the nest.",
+  )
+  tab.press("w")
+  tab.click("Close")
+  wait(50ms)
+  expect not is_on(tab, "Show the way")
+}
 
 // ## The cave waits for the help
 
@@ -122,7 +138,7 @@ fn leave_help(tab: BrowserTab, way: WayOut) {
 test "no key that's used in the help changes the game, however the help is opened and left" {
   set_time_limit(12m)
   var (tab, twin) = open_with_twin()
-  for key in commands.map(command => command.keys) + ["left", "right", "up", "down"] {
+  for key in hud.commands.map(command => command.keys) + ["left", "right", "up", "down"] {
     for way in WayOut.all {
       if way == :escape { tab.press("?") } else { tab.click("Help") }
       tab.press(key)
@@ -205,6 +221,14 @@ test "the help fits a window of any shape" {
       expect_help_to_fit(tab, vec2(F32(width), F32(height)))
     }
   }
+}
+
+test "help that's taller than the window opens at its beginning" {
+  set_time_limit(8m)
+  tab = open_cave(window: vec2(667, 331))
+  tab.click("Help")
+  wait(500ms)
+  expect tab.bounding_box(css("h2")).y > tab.bounding_box(css("dialog")).y
 }
 
 test "the keys scroll the help's text as soon as it opens" {
