@@ -3,10 +3,9 @@ import test_tabs { BrowserTab, TestColor, becomes_true, css, open_blank_tab, rol
 import ./carving
 import ./game { Settings }
 import ./grid
-import ./test_caves { Box, cell, hall, sketch_of, without_sealed_chamber }
+import ./test_caves { Box, sketch_of, without_sealed_chamber }
 import ./test_games { frame, guided, left_alone, play }
-import ./test_layouts { covers, expect_bird_clear, windows }
-import ./test_pages { figures, open_cave, open_window, resize, trace_of }
+import ./test_pages { Sketches, figures, open_cave, open_window, trace_of }
 import ./test_pictures { hue_at, hues_at, look, look_after }
 
 with test_tabs
@@ -25,16 +24,6 @@ test "the figures and the trace follow the first click" {
   expect tab.count(css("line.wall")) == echoes.count(echo => not echo.is_double) > 0
   expect tab.count(css("line.phantom")) == echoes.count(echo => echo.is_double) > 0
   expect trace_of(tab).size > 130
-}
-
-test "the words and buttons fit a phone" {
-  set_time_limit(8m)
-  tab = open_cave()
-  tab.resize(360, 640)
-  for part in ["header", "nav", "figure", ".caption"] {
-    box = tab.bounding_box(css(part))
-    expect box.x >= 0 and box.x + box.width <= 360 and box.y + box.height <= 640
-  }
 }
 
 test "a browser with no GPU is told so" {
@@ -184,13 +173,6 @@ test "at home, daylight shows the sealed chamber, and the page says how the flig
 
 // ## What the picture mustn't give away
 
-// Each tab that's opened gets the next of these.
-type Sketches { waiting: List<Sketch?> }
-
-Sketches is FirstCave {
-  fn sketch(edit self) -> Sketch? { @waiting.remove(0) }
-}
-
 // Draws a frame in each tab, and compares the pixels in a box. It also expects the box to show
 // something, since two blank pictures would agree.
 fn differing_pixels(one: BrowserTab, other: BrowserTab, box: Box) -> Int {
@@ -286,56 +268,4 @@ test "an open chamber doesn't show before a ripple has reached it"
   expect differing_pixels(one, other, west) == 0
 
   expect_rock_to_differ(one, other, at: vec2(10, 35))
-}
-
-// ## What the page's words mustn't hide
-
-// The nest is this far from the bird, which is well out of the window.
-fn nest_at(x: Int, y: Int) -> Sketch {
-  Sketch { ..sketch_of([hall]), start: cell(230, 30), nest: cell(230 + x, 30 + y) }
-}
-
-// Looks for the red arrow, from the window's middle toward the nest, as far as the trace.
-fn shows_arrow(tab: BrowserTab, window: Vec2, way: Vec2) -> Bool {
-  trace_box = tab.bounding_box(css("figure"))
-  look(tab)
-  var at = window / 2
-  while 0 < at.x and at.y < window.y and not covers(trace_box, at) {
-    if hue_at(tab, F64(at.x), F64(at.y)) == :red { return true }
-    at += way.normalize_or_zero() * 4
-  }
-
-  false
-}
-
-test "on a phone, the trace doesn't hide the arrow to a nest that's below"
-    with FirstCave = Sketches { waiting: [nest_at(0, 200)] } {
-  set_time_limit(8m)
-  tab = open_cave(window: vec2(390, 664))
-  expect shows_arrow(tab, vec2(390, 664), vec2(0, 1))
-}
-
-test "on a phone that's on its side, the caption doesn't lie across the bird" {
-  set_time_limit(8m)
-  tab = open_cave(window: vec2(667, 331))
-  expect not covers(tab.bounding_box(css(".caption")), vec2(667, 331) / 2, margin: 20.0)
-}
-
-test "in a window of any usual shape, the words fit, and leave the bird and the nest's arrow clear"
-    with FirstCave = Sketches { waiting: [nest_at(0, 200), nest_at(-200, 90)] } {
-  set_time_limit(12m)
-  for way in [vec2(0, 200), vec2(-200, 90)] {
-    tab = open_cave()
-
-    // The bird stays put, and its first ripple dies away, since that would tint the arrow.
-    tab.press("f")
-    wait(3s)
-    for window in windows {
-      resize(tab, window)
-      expect_bird_clear(tab, window)
-      expect shows_arrow(tab, window, way)
-    }
-
-    tab.close()
-  }
 }

@@ -59,6 +59,22 @@ pub fn reload(tab: BrowserTab) {
   wait(200ms)
 }
 
+// ## First caves
+
+// A first cave that's a plain, wide room with no moths. The nest is 40 cells east of the start.
+pub data PlainRoom {}
+
+pub PlainRoom is FirstCave {
+  fn sketch(self) -> Sketch? { Sketch { ..sketch_of([hall]), nest: cell(170, 130) } }
+}
+
+// Each tab that's opened gets the next of these.
+pub data Sketches { waiting: List<Sketch?> }
+
+pub Sketches is FirstCave {
+  fn sketch(edit self) -> Sketch? { @waiting.remove(0) }
+}
+
 // ## Reading the page
 
 pub fn figures(tab: BrowserTab) -> List<Text> { tab.texts(css(".figures li")) }
@@ -104,14 +120,12 @@ pub fn press_east(tab: BrowserTab, cells: F64) {
   tab.finger_up()
 }
 
-// ## Hunts
-
-// A first cave that's a plain, wide room with no moths. The nest is 40 cells east of the start.
-pub data PlainRoom {}
-
-pub PlainRoom is FirstCave {
-  fn sketch(self) -> Sketch? { Sketch { ..sketch_of([hall]), nest: cell(170, 130) } }
+pub fn lift_both(tab: BrowserTab) {
+  for finger in [1, 2] { tab.finger_up(finger: finger) }
+  wait(100ms)
 }
+
+// ## Hunts
 
 // Begins a hunt in the plain room, makes this many clicks in all, and flies straight home.
 pub fn hunt_in_room(tab: BrowserTab, clicks: Int = 1) {

@@ -6,8 +6,12 @@ import ./carving { Sketch }
 import ./game { Game }
 import ./test_caves { Box, cell, hall, short_wall, sketch_of }
 import ./test_games { guided, pulled_back }
-import ./test_pages { PlainRoom, figures, hunt_in_room, is_on, open_cave, reload }
-import ./test_pictures { hue_at, look, look_after, pixel_of }
+import ./test_layouts { expect_bird_clear }
+import ./test_pages {
+  PlainRoom, east_of_middle, figures, hunt_in_room, is_on, open_cave, open_phone, phone_on_its_side,
+  reload, upright_phone,
+}
+import ./test_pictures { hue_at, look, look_after, look_at_phone, pixel_of }
 
 with test_tabs
 
@@ -208,4 +212,27 @@ fn has_chalk(tab: BrowserTab, pixels: Box) -> Bool {
   }
 
   false
+}
+
+// Whether there's any white on the way to the plain room's nest, from 10 to 30 cells east of the
+// bird.
+fn shows_line(tab: BrowserTab, phone: Vec2) -> Bool {
+  look_at_phone(tab)
+  List
+    .filled_by(80, k => east_of_middle(phone, 10 + F64(k) / 4))
+    .any(((x, y)) => hue_at(tab, x, y) == :white)
+}
+
+test "touch alone begins a hunt, and turns the line on and off" with FirstCave = PlainRoom {} {
+  set_time_limit(12m)
+  phone = each(vec2(320, 480), upright_phone, phone_on_its_side)
+  tab = open_phone(window: phone)
+  tab.tap("Hunt")
+  wait(3s)
+  for is_shown in [true, false] {
+    tab.tap("Show the way")
+    expect is_on(tab, "Show the way") == is_shown and shows_line(tab, phone) == is_shown
+    expect figures(tab)[1] == "11 clicks left"
+    expect_bird_clear(tab, phone)
+  }
 }
