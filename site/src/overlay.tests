@@ -18,16 +18,6 @@ with test_tabs
 
 // ## Close to the bird
 
-test "the words and buttons fit a phone" {
-  set_time_limit(8m)
-  tab = open_cave()
-  tab.resize(360, 640)
-  for part in ["header", "nav", "figure", ".caption"] {
-    box = tab.bounding_box(css(part))
-    expect box.x >= 0 and box.x + box.width <= 360 and box.y + box.height <= 640
-  }
-}
-
 // The nest is this far from the bird, which is well out of the window.
 fn nest_at(x: Int, y: Int) -> Sketch {
   Sketch { ..sketch_of([hall]), start: cell(230, 30), nest: cell(230 + x, 30 + y) }
@@ -53,17 +43,17 @@ test "on a phone, the trace doesn't hide the arrow to a nest that's below"
   expect shows_arrow(tab, vec2(390, 664), vec2(0, 1))
 }
 
-test "on a phone that's on its side, the caption doesn't lie across the bird" {
-  set_time_limit(8m)
-  tab = open_cave(window: vec2(667, 331))
-  expect not covers(tab.bounding_box(css(".caption")), vec2(667, 331) / 2, margin: 20.0)
-}
-
 test "in a window of any usual shape, the words fit, and leave the bird and the nest's arrow clear"
     with FirstCave = Sketches { waiting: [nest_at(0, 200), nest_at(-200, 90)] } {
   set_time_limit(12m)
   for way in [vec2(0, 200), vec2(-200, 90)] {
     tab = open_cave()
+
+    // A first visit has a caption of its own.
+    for window in windows {
+      resize(tab, window)
+      expect_bird_clear(tab, window)
+    }
 
     // The bird stays put, and its first ripple dies away, since that would tint the arrow.
     tab.press("f")
