@@ -1,5 +1,5 @@
 // Tapping the buttons, above all with a second finger while the first steers.
-import test_tabs { BrowserTab, css, wait }
+import test_tabs { BrowserTab, css, role, wait }
 import ./app { FirstCave }
 import ./hud
 import ./test_pages {
@@ -153,6 +153,42 @@ test "“Let it fly” is on at a second finger's tap, and takes over once the f
   expect is_on(tab, "Let it fly") and not tab.is_visible("Click") and shows_goal(tab, 60.0, 250.0)
   tab.finger_up()
   expect not shows_goal(tab, 60.0, 250.0) and is_on(tab, "Let it fly")
+}
+
+test "unlike its button, F lets the bird go while a finger is still down" {
+  set_time_limit(12m)
+  tab = open_phone()
+  tab.finger_down(css("canvas"), 60.0, 250.0)
+  expect shows_goal(tab, 60.0, 250.0)
+  tab.press("f")
+  expect not shows_goal(tab, 60.0, 250.0) and is_on(tab, "Let it fly")
+}
+
+test "a hunt that's begun while “Let it fly” waits for a finger goes on once that's lifted" {
+  set_time_limit(12m)
+  tab = open_phone()
+  tab.tap("Hunt")
+  tap_cave(tab, keeps_finger_down: true)
+  tap_with_second_finger(tab, "Let it fly")
+  expect tab.has_text(role(:status), "The hunt is over")
+  tap_with_second_finger(tab, "Hunt")
+  tab.finger_up()
+  wait(2s)
+  expect not is_on(tab, "Let it fly") and tab.is_visible("Click")
+  expect figures(tab)[1] == "11 clicks left"
+}
+
+test "a second finger can open the logbook in a hunt, and go to a cave that's typed there" {
+  set_time_limit(12m)
+  tab = open_phone()
+  tab.tap("Hunt")
+  tap_cave(tab, keeps_finger_down: true)
+  tap_with_second_finger(tab, "Logbook")
+  wait(500ms)
+  tab.type("Cave number", " 012 ")
+  tap_with_second_finger(tab, "Go")
+  expect not tab.is_visible("Your best hunts")
+    and figures(tab)[..2] == ["Cave 12", "11 clicks left"]
 }
 
 test "a tap counts whichever finger came first, but a slide or a pinch presses nothing" {

@@ -91,6 +91,11 @@ test "keys that come between two frames act in the order that they were pressed"
   wait(50ms)
   expect figures(tab)[..2] == ["Cave 3", "1 click"] and is_on(tab, "Show the rock")
   expect tab.has_text(role(:status), "won't count")
+
+  // H has already turned the rock off, so R turns it on again.
+  for key in ["h", "r"] { tab.press(key) }
+  wait(50ms)
+  expect is_on(tab, "Show the rock") and tab.has_text(role(:status), "won't count")
 }
 
 // ## Steering
@@ -129,4 +134,35 @@ test "a finger goes on guiding the bird after another has brushed the screen" {
   tab.finger_up(finger: 2)
   tab.finger_move(css("canvas"), 600.0, 350.0)
   expect_goal(tab, at: (600, 350), not_at: (200, 250))
+}
+
+test "Alt with an arrow doesn't steer, and opposite arrows keep the bird still" {
+  set_time_limit(8m)
+  tab = open_cave()
+  tab.set_frame_rate(20)
+  tab.press("alt+right")
+  wait(100ms)
+  expect is_on(tab, "Let it fly")
+
+  tab.press("h")
+  for key in ["left", "right"] { tab.key_down(key) }
+  wait(6s)
+  expect figures(tab)[3] == "0 knocks"
+  tab.key_up("left")
+  wait(4s)
+  expect figures(tab)[3] == "1 knock"
+}
+
+test "an arrow that's held right through a look at the logbook steers no more" {
+  set_time_limit(8m)
+  tab = open_cave()
+  tab.set_frame_rate(20)
+  tab.press("h")
+  tab.key_down("right")
+  wait(1s)
+  tab.press("l")
+  wait(3s)
+  tab.click("Close")
+  wait(6s)
+  expect figures(tab)[3..] == ["0 knocks", "7 seconds"]
 }

@@ -5,6 +5,7 @@ import ./grid
 import ./route
 import ./test_caves { Box, cell, hall, short_wall, sketch_of }
 import ./test_games { frame, guided, left_alone, play }
+import ./world { step_seconds }
 
 const start: Vec2 = vec2(130.5, 130.5)
 const nest: Vec2 = vec2(170.5, 130.5)
@@ -197,6 +198,22 @@ test "in a real flight, it bends only near a wall that has been heard" {
   }
 
   expect bends > 0
+}
+
+test "left alone in cave 1, the line bends at just these places after 10, 30 and 60 seconds" {
+  set_time_limit(8m)
+  var game = Game(1)
+  for (seconds, bends) in [
+    (10, "90.0 194.0, 98.0 202.0, 114.3 197.7, 127.9 183.0"),
+    (30, "226.0 166.0, 230.0 150.0, 226.0 138.0"),
+    (60, "377.8 72.6"),
+  ] {
+    while game.world.whole_seconds() < seconds { game.advance(step_seconds, left_alone) }
+    expect game.world.steps == seconds * 120
+    line = Hint().line(game, true)
+    places = line[1..line.size - 1].map(bend => "{bend.x.to_fixed(1)} {bend.y.to_fixed(1)}")
+    expect places.join(", ") == bends
+  }
 }
 
 // ## Air that the bird has flown through

@@ -7,7 +7,7 @@ import ./test_games { guided, play }
 import ./test_layouts { expect_bird_clear, expect_to_fit, is_inside }
 import ./test_pages {
   PlainRoom, close_view, figures, hunt_in_room, is_on, open_cave, open_phone, phones, press_east,
-  read_logbook, save_best,
+  read_logbook, save_best, tools_that_are_on,
 }
 import ./test_pictures { hues_at, look_after }
 
@@ -164,6 +164,26 @@ test "at the nest, the page shows the result, and Fly on begins a hunt in the ne
   tab.click("Fly on")
   wait(100ms)
   expect figures(tab)[..2] == ["Cave 2", "11 clicks left"] and not is_on(tab, "Show the rock")
+}
+
+test "a click after the nest isn't in the result, and Hunt again turns off both aids"
+    with FirstCave = PlainRoom {} {
+  set_time_limit(8m)
+  tab = open_cave()
+  tab.set_frame_rate(20)
+  hunt_in_room(tab)
+  wait(1s)
+  tab.press("space")
+  wait(100ms)
+  expect figures(tab)[1] == "10 clicks left"
+  expect tab.texts(css("strong")) == ["0 moths, 1 click, 0 knocks, 2 seconds"]
+  expect read_logbook(tab) == ["1 0 1 0 2"]
+
+  for key in ["r", "f"] { tab.press(key) }
+  expect tools_that_are_on(tab) == ["Let it fly", "Show the rock"]
+  tab.click("Hunt again")
+  wait(100ms)
+  expect tools_that_are_on(tab).is_empty() and figures(tab)[1] == "11 clicks left"
 }
 
 test "a bird that flies on by itself from a finished hunt waits in a new one"

@@ -1,5 +1,8 @@
 import test_tabs { BrowserTab, role, wait }
-import ./test_pages { figures, is_on, open_cave, reload, save_best, trace_of }
+import ./app { FirstCave }
+import ./test_pages {
+  PlainRoom, figures, hunt_in_room, is_on, open_cave, reload, save_best, trace_of,
+}
 
 with test_tabs
 
@@ -58,4 +61,17 @@ test "choosing a cave begins it afresh, as a hunt only if this is one" {
   wait(50ms)
   expect figures(tab)[..2] == ["Cave 12", "11 clicks left"]
     and not tab.is_visible("Your best hunts")
+}
+
+test "from a finished hunt, the cave that's entered is a hunt, and its rock isn't shown"
+    with FirstCave = PlainRoom {} {
+  set_time_limit(8m)
+  tab = open_cave()
+  tab.set_frame_rate(20)
+  hunt_in_room(tab)
+  tab.press("r")
+  expect is_on(tab, "Show the rock")
+  tab.press("l")
+  enter(tab, "7")
+  expect figures(tab)[..2] == ["Cave 7", "11 clicks left"] and not is_on(tab, "Show the rock")
 }

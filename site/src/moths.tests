@@ -120,6 +120,11 @@ test "the moths that could always be fetched live where they always have" {
     ]
 }
 
+test "the two moths of cave 219 that were out of reach have these homes instead" {
+  haunts = Moths(carving.carve(219)).free.map(moth => moth.haunt)
+  expect haunts[6..8] == [vec2(70.5, 206.5), vec2(67.5, 207.5)]
+}
+
 test "a chamber has no moths if its only door is by the nest" {
   rooms = [
     Box { ..hall, right: 150 },

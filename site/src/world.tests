@@ -145,7 +145,7 @@ test "a carved cave is mapped the same when its sealed chamber is filled in" {
 }
 
 // ## Free play
-// These figures are from before there were hunts. A sum of perches notices any change of path.
+// These figures pin whole flights. A sum of perches notices any change of path.
 
 test "left alone in cave 1, the bird is home in 88 seconds, with 71 clicks, 12 moths and 61%" {
   set_time_limit(8m)
@@ -157,6 +157,18 @@ test "left alone in cave 1, the bird is home in 88 seconds, with 71 clicks, 12 m
 
   expect world.homecoming == Homecoming { time: 87.8, moths: 12, percent_charted: 61 }
   expect world.clicks == 71 and perches == 634_738_908
+}
+
+// In both of these caves, some moths had to be given other homes.
+test "left alone in caves 18 and 219, the bird comes home with just these figures" {
+  set_time_limit(8m)
+  (number, seconds, clicks, arcs, moths, percent_charted) =
+    each((18, "79.8", 64, 462, 14, 58), (219, "111.6", 90, 710, 12, 61))
+  var world = World(carving.carve(number))
+  while world.homecoming is none and world.time() < 120 { world.step() }
+  expect world.homecoming == Homecoming { time: world.time(), moths, percent_charted }
+  expect world.time().to_fixed(1) == seconds
+  expect world.clicks == clicks and world.chart.arcs.size == arcs
 }
 
 test "in free play, a guided bird clicks freely, and keeps its moths however it hits the rock" {
