@@ -1,3 +1,4 @@
+import ./search
 import ./test_caves { Box, cave_of, cell, hall }
 import ./carving
 import ./world
@@ -62,8 +63,6 @@ test "it can be flown back out of a gap that's too narrow for it" {
 
 // ## Wherever it gets to, it can get back from
 
-const sides = [1, -1, grid.width, -grid.width]
-
 // Steers it as the arrow keys do, for one step of the world.
 fn push(edit bird: Bird, cave: Cave, way: Vec2) {
   _ = bird.fly(cave, bird.place + way.normalize_or_zero() * 9, world.step_seconds)
@@ -74,7 +73,8 @@ fn gets_back(edit bird: Bird, cave: Cave, distances: [Int?]) -> Bool {
   far = distances[bird.perch] else return false
   for _ in 0..3 * world.steps_per_second {
     if (distances[bird.perch] else far) <= max(far - 8, 0) { return true }
-    next = sides.map(side => bird.perch + side).min_by(at => distances[at] else far + 99) else never
+    next =
+      grid.sides.map(side => bird.perch + side).min_by(at => distances[at] else far + 99) else never
     push(edit bird, cave, grid.middle_of(next) - bird.place)
   }
 
@@ -84,9 +84,9 @@ fn gets_back(edit bird: Bird, cave: Cave, distances: [Int?]) -> Bool {
 test "however it's pressed into any nook of a carved cave, it can be steered out again" {
   set_time_limit(4m)
   layout = carving.carve(each(1..=32))
-  distances = carving.distances_from(layout.start, at => layout.cave.has_room(at))
+  distances = search.distances_from(layout.start, at => layout.cave.has_room(at))
   for nook, distance in distances {
-    if distance is none or sides.count(side => distances[nook + side] is none) < 3 { continue }
+    if distance is none or grid.sides.count(side => distances[nook + side] is none) < 3 { continue }
     for eighth in 0..8 {
       var bird = Bird(nook)
       for _ in 0..60 {

@@ -13,10 +13,3 @@ test "a seed always gives the same cave, and another seed a different one" {
   expect carve(1).cave == carve(1).cave
   expect carve(1).cave != carve(2).cave
 }
-
-test "a way around rock is longer than a straight one" {
-  wall = 10 * width + 11
-  distances = distances_from(wall - 1, cell => cell != wall)
-  expect distances[wall] is none
-  expect distances[wall + 1] == 4 and distances[wall - 3] == 2
-}

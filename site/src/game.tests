@@ -1,6 +1,7 @@
 import shading { vec2 }
 import ./grid
 import ./hunt { Score }
+import ./search
 import ./test_caves { cave_of, cell, hall, layout_of }
 import ./test_games { guided, left_alone, play }
 
@@ -92,7 +93,7 @@ test "a result has the moths that were carried home, and every click and knock o
   play(edit game, 3s, guided)
 
   // Then it takes the shortest way home that keeps well clear of the rock.
-  distances = carving.distances_from(layout.nest, at => layout.depths[at] < -7)
+  distances = search.distances_from(layout.nest, at => layout.depths[at] < -7)
   while game.world.homecoming is none and game.world.time() < 120 {
     ahead = grid.cells_around(game.world.bird.place, 6).min_by(at => distances[at] else 9999)
     game.world.send_to(grid.middle_of(ahead else never))

@@ -8,6 +8,9 @@ pub const cell_count = width * height
 
 pub type Cell = Int where 0 <= it < cell_count
 
+// Adding these to a cell gives the four that are beside it, unless it's on the border.
+pub const sides = [1, -1, width, -width]
+
 pub fn is_on_border(cell: Cell) -> Bool {
   cell < width or cell >= cell_count - width or cell % width == 0 or cell % width == width - 1
 }

@@ -3,6 +3,7 @@ import ./carving { Sketch }
 import ./game { Settings }
 import ./grid
 import ./route
+import ./search
 import ./test_caves { Box, cell, hall, short_wall, sketch_of }
 import ./test_games { frame, guided, left_alone, play }
 import ./world { step_seconds }
@@ -275,7 +276,7 @@ test "the line keeps to a tunnel that the bird has flown, however narrow it is o
 
 // Takes the shortest way that keeps well clear of the rock, until it's this many moves from `to`.
 fn fly_true(edit game: Game, to: grid.Cell, short_by: Int) {
-  distances = carving.distances_from(to, at => game.world.layout.depths[at] < -6)
+  distances = search.distances_from(to, at => game.world.layout.depths[at] < -6)
   while (distances[game.world.bird.perch] else 9999) > short_by {
     expect game.world.time() < 120
     ahead = grid.cells_around(game.world.bird.place, 8).min_by(at => distances[at] else 9999)

@@ -5,6 +5,7 @@ import shading { Vec2, direction, saturate }
 import ./air { Air }
 import ./carving { Layout }
 import ./grid { Cell, width }
+import ./search
 
 const moths_per_chamber = 2
 
@@ -84,7 +85,7 @@ fn flights_past_nest(layout: Layout) -> List<Int?> {
   }
 
   nest = grid.middle_of(layout.nest)
-  carving.distances_from(layout.start, cell => {
+  search.distances_from(layout.start, cell => {
     (grid.middle_of(cell) - nest).length() > nest_berth and layout.cave.has_room(cell)
   })
 }
@@ -113,7 +114,7 @@ proof fn leads_back(layout: Layout, flights: [Int?], at: Int, moves: Int) {
       if far <= 0 {
         cell == layout.start
       } else {
-        is_safe(layout, cell) and carving.has_beside(flights, cell, far - 1)
+        is_safe(layout, cell) and search.has_beside(flights, cell, far - 1)
       }
     }
   }
@@ -122,13 +123,13 @@ proof fn leads_back(layout: Layout, flights: [Int?], at: Int, moves: Int) {
   decreases moves
 
   if moves > 0 {
-    if carving.is_at(flights, at - 1, moves - 1) { leads_back(layout, flights, at - 1, moves - 1) }
-    if carving.is_at(flights, at + 1, moves - 1) { leads_back(layout, flights, at + 1, moves - 1) }
-    if carving.is_at(flights, at - width, moves - 1) {
+    if search.is_at(flights, at - 1, moves - 1) { leads_back(layout, flights, at - 1, moves - 1) }
+    if search.is_at(flights, at + 1, moves - 1) { leads_back(layout, flights, at + 1, moves - 1) }
+    if search.is_at(flights, at - width, moves - 1) {
       leads_back(layout, flights, at - width, moves - 1)
     }
 
-    if carving.is_at(flights, at + width, moves - 1) {
+    if search.is_at(flights, at + width, moves - 1) {
       leads_back(layout, flights, at + width, moves - 1)
     }
   }

@@ -52,7 +52,7 @@ test "the moth that was caught last is the first to be freed, and counts once ho
 
 test "every moth flutters in air that the bird can fly to" {
   layout = carving.carve(each(1..=8))
-  flights = carving.distances_from(layout.start, at => layout.cave.has_room(at))
+  flights = search.distances_from(layout.start, at => layout.cave.has_room(at))
   moths = Moths(layout)
   expect moths.count() == 14
   for moth in moths.free {
@@ -87,7 +87,7 @@ test "no moth flutters into rock, however rough the depths are" (x: u8, y: u8) {
 // Whether the bird can fly to each moth without touching rock or coming within 12 cells of the
 // nest.
 fn can_all_be_fetched(layout: Layout) -> Bool {
-  flights = carving.distances_from(layout.start, at => {
+  flights = search.distances_from(layout.start, at => {
     layout.cave.has_room(at) and (grid.middle_of(at) - grid.middle_of(layout.nest)).length() > 12
   })
 

@@ -2,6 +2,7 @@ import shading { direction }
 import ./bird { Bird }
 import ./cave { Cave }
 import ./grid { Cell }
+import ./search
 import ./world { step_seconds, steps_per_second }
 import ./carving
 
@@ -137,12 +138,10 @@ fn arrives(cave: Cave, from: Cell, to: Vec2) -> Bool {
 test "from any nook of a carved cave, it finds its way to open air on every side" {
   set_time_limit(4m)
   layout = carving.carve(each(1..=40))
-  distances = carving.distances_from(layout.start, at => layout.cave.has_room(at))
+  distances = search.distances_from(layout.start, at => layout.cave.has_room(at))
   for nook, distance in distances {
     far = distance else continue
-    if [1, -1, grid.width, -grid.width].count(side => distances[nook + side] is none) < 3 {
-      continue
-    }
+    if grid.sides.count(side => distances[nook + side] is none) < 3 { continue }
 
     for eighth in 0..8 {
       to = grid.middle_of(nook) + direction(F32(eighth) * 0.7854) * 20

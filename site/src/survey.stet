@@ -1,7 +1,8 @@
 // Marks the bird's map against the real cave, once it's home. Nothing here goes back onto the map.
 import ./carving { Layout }
 import ./chart { Arc }
-import ./grid { cell_count, width }
+import ./grid { cell_count }
+import ./search
 
 // A piece of wall counts as charted if an arc passes within this many cells of it.
 const tolerance: F32 = 2.5
@@ -10,9 +11,9 @@ const tolerance: F32 = 2.5
 pub fn percent_charted(layout: Layout, arcs: [Arc]) -> Int {
   inked = inked_cells(arcs)
   var walls = 0, charted = 0
-  for cell, distance in carving.distances_from(layout.start, cell => layout.cave.is_open(cell)) {
+  for cell, distance in search.distances_from(layout.start, cell => layout.cave.is_open(cell)) {
     if distance is none { continue }
-    if [1, -1, width, -width].all(stride => layout.cave.is_open(cell + stride)) { continue }
+    if grid.sides.all(side => layout.cave.is_open(cell + side)) { continue }
     walls += 1
     if inked[cell] { charted += 1 }
   }

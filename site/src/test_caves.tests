@@ -5,6 +5,7 @@ import ./carving { Layout, Sketch }
 import ./cave { Cave }
 import ./ear { Ear, Echo }
 import ./grid { Cell, width }
+import ./search
 
 // It covers the columns from `left` up to `right`, and the rows from `top` up to `bottom`.
 pub data Box { left: Int, top: Int, right: Int, bottom: Int }
@@ -61,7 +62,7 @@ pub fn Box.distance(self, place: Vec2) -> F32 {
 
 // The same cave, but with solid rock where its sealed chamber was.
 pub fn without_sealed_chamber(layout: Layout) -> Sketch {
-  is_near = carving.distances_from(grid.cell_at(layout.sealed_chamber), at => layout.depths[at] < 3)
+  is_near = search.distances_from(grid.cell_at(layout.sealed_chamber), at => layout.depths[at] < 3)
   depths = List<F32>.filled_by(grid.cell_count, at => if is_near[at] is none {
     layout.depths[at]
   } else {

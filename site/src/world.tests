@@ -1,3 +1,4 @@
+import ./search
 import ./test_caves { Box, cave_of, cell, hall, layout_of, without_sealed_chamber }
 
 fn run_for(edit world: World, seconds: Int) {
@@ -133,7 +134,7 @@ test "a carved cave is mapped the same when its sealed chamber is filled in" {
   filled = Layout(without_sealed_chamber(layout))
   sealed = grid.cell_at(layout.sealed_chamber)
   expect layout.cave.is_open(sealed) and not filled.cave.is_open(sealed)
-  for at, distance in carving.distances_from(layout.start, at => layout.cave.is_open(at)) {
+  for at, distance in search.distances_from(layout.start, at => layout.cave.is_open(at)) {
     expect distance is none or layout.cave.carries[at] == filled.cave.carries[at]
   }
 
