@@ -10,12 +10,7 @@ pub fn distances_from(start: Cell, passes: fn(Cell) -> Bool) -> List<Int?> {
     }
   }
 
-  // Each cell that it reaches, but the start, is one move further than a cell beside it.
-  claim every cell in 0..cell_count {
-    if result[cell] is some(far) {
-      if far <= 0 { cell == start } else { passes(cell) and has_beside(result, cell, far - 1) }
-    }
-  }
+  claim counts_up_from(result, start, passes)
 
   var distances = List<Int?>.filled(cell_count, none), frontier = Deque<(Cell, Int)>()
   distances[start] = 0
@@ -61,16 +56,58 @@ pub fn distances_from(start: Cell, passes: fn(Cell) -> Bool) -> List<Int?> {
   distances
 }
 
+// Following a search's answers back, one move at a time, gives a way from the start.
+pub proof fn leads_back(
+  distances: [Int?],
+  start: Cell,
+  at: Int,
+  moves: Int,
+  passes: fn(Cell) -> Bool,
+) {
+  require counts_up_from(distances, start, passes) and is_at(distances, at, moves)
+  claim has_way(start, at, moves, passes)
+  decreases moves
+
+  if moves > 0 {
+    back = moves - 1
+    if is_at(distances, at - 1, back) { leads_back(distances, start, at - 1, back, passes) }
+    if is_at(distances, at + 1, back) { leads_back(distances, start, at + 1, back, passes) }
+    if is_at(distances, at - width, back) { leads_back(distances, start, at - width, back, passes) }
+    if is_at(distances, at + width, back) { leads_back(distances, start, at + width, back, passes) }
+  }
+}
+
 // ## The words that those claims use
 
-pub spec fn has_beside(distances: [Int?], cell: Int, far: Int) -> Bool {
+// There's a way here from the start in this many moves, each to a cell that's beside the last and
+// that passes.
+pub spec fn has_way(start: Cell, at: Int, moves: Int, passes: fn(Cell) -> Bool) -> Bool {
+  if moves <= 0 { return at == start }
+  Cell.of(at) is some(cell)
+    and passes(cell)
+    and (has_way(start, at - 1, moves - 1, passes)
+      or has_way(start, at + 1, moves - 1, passes)
+      or has_way(start, at - width, moves - 1, passes)
+      or has_way(start, at + width, moves - 1, passes))
+}
+
+// Each cell that was reached, but the start, is one move further than a cell beside it.
+spec fn counts_up_from(distances: [Int?], start: Cell, passes: fn(Cell) -> Bool) -> Bool {
+  distances.size == cell_count and every cell in 0..cell_count {
+    if distances[cell] is some(far) {
+      if far <= 0 { cell == start } else { passes(cell) and has_beside(distances, cell, far - 1) }
+    }
+  }
+}
+
+spec fn has_beside(distances: [Int?], cell: Int, far: Int) -> Bool {
   is_at(distances, cell + 1, far)
     or is_at(distances, cell - 1, far)
     or is_at(distances, cell + width, far)
     or is_at(distances, cell - width, far)
 }
 
-pub spec fn is_at(distances: [Int?], cell: Int, far: Int) -> Bool {
+spec fn is_at(distances: [Int?], cell: Int, far: Int) -> Bool {
   0 <= cell < distances.size and distances[cell] == far
 }
 
