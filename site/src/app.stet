@@ -4,13 +4,17 @@ import gpu
 import graphics
 import widgets/shortcuts
 import widgets/tooltips
+import ./caption { Caption }
 import ./carving { Sketch }
+import ./commands
 import ./controls
 import ./drawing/picture
 import ./game { Game }
+import ./help_dialog { HelpDialog }
 import ./hint { Hint }
 import ./hud
 import ./logbook_dialog { LogbookDialog }
+import ./overlay
 import ./report { Recording, Report }
 import ./saved
 
@@ -58,7 +62,7 @@ task play {
 
     graphics.resize_to_display(canvas, most_pixels: 2_600_000)
     game.resize(F32(max(canvas.width, 1)) / F32(max(canvas.height, 1)))
-    game.keep_bird_in(hud.clearing())
+    game.keep_bird_in(overlay.clearing())
     if controls.panel is none {
       visit = game.visit
       controls.pass_on(edit game)
@@ -69,7 +73,7 @@ task play {
       if game.visit != visit { saved.note_cave(game.number) }
     }
 
-    picture.draw(canvas, game, hint.line(game, controls.shows_way), hud.share_above_trace())
+    picture.draw(canvas, game, hint.line(game, controls.shows_way), overlay.share_above_trace())
     (@progress, @recording) = (Report.of(game), Recording.of(game.world.ear))
   }
 }
@@ -85,7 +89,7 @@ view Page() {
     }
 
     controls.key_down(event)
-    action = @listener.press(event, hud.commands) else return
+    action = @listener.press(event, commands.all) else return
 
     // A key that's held down repeats, which only suits clicking.
     if not event.repeat or action == :click { controls.run(action) }
@@ -112,9 +116,9 @@ view Page() {
         <hud.Trace recording={@recording}/>
         if progress.hunt is some(hunt) { <hud.ClickButton clicks_left={hunt.clicks_left}/> }
       }
-      <hud.Caption report={progress}/>
+      <Caption report={progress}/>
     }
-    if controls.panel == :help { <hud.Help/> }
+    if controls.panel == :help { <HelpDialog/> }
     if controls.panel == :logbook { <LogbookDialog/> }
     <tooltips.Tooltips/>
   </main>

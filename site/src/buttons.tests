@@ -1,7 +1,7 @@
 // Tapping the buttons, above all with a second finger while the first steers.
 import test_tabs { BrowserTab, css, role, wait }
 import ./app { FirstCave }
-import ./hud
+import ./commands
 import ./test_pages {
   PlainRoom, figures, is_on, lift_both, open_phone, press_east, save_best, tools_that_are_on,
 }
@@ -135,7 +135,7 @@ test "the finger on the cave goes on steering after a tap on any button that ope
   set_time_limit(12m)
   tab = open_phone()
   tap_cave(tab, keeps_finger_down: true)
-  for k, command in hud.commands.filter(command => command.id is not (:click | :logbook | :help)) {
+  for k, command in commands.all.filter(command => command.id is not (:click | :logbook | :help)) {
     tap_with_second_finger(tab, command.label)
     (x, y) = (60.0 + F64(k % 2) * 270, 250.0)
     expect not shows_goal(tab, x, y)

@@ -1,21 +1,10 @@
 // What the player is doing with the pointer and the keys. Handlers note it here, and each frame
 // passes it on to the game.
 import shading { Vec2, vec2 }
+import ./commands { Action }
 import ./game { Game, Settings }
 import ./numbering { CaveNumber }
 import ./pointers { Pointers }
-
-pub type Action =
-  | click
-  | fly_itself
-  | whole_cave
-  | show_rock
-  | show_way
-  | slow_motion
-  | next_cave
-  | hunt
-  | logbook
-  | help
 
 // The cave waits while one of these is open.
 pub type Panel = help | logbook

@@ -1,6 +1,5 @@
 // What the keys, the buttons and the pointer do.
 import test_tabs { BrowserTab, css, role, wait }
-import ./hud
 import ./test_games { guided }
 import ./test_pages { figures, is_on, open_cave }
 import ./test_pictures { expect_goal, hue_at, hues_at, look, look_after }
@@ -61,7 +60,7 @@ test "a long press on N goes on by just one cave" {
 test "holding any key does just what one press does, except that Space keeps clicking" {
   set_time_limit(8m)
   (tapped, held) = (open_cave(), open_cave())
-  for command in hud.commands.filter(command => command.id != :click) {
+  for command in commands.all.filter(command => command.id != :click) {
     tapped.press(command.keys)
     hold(held, command.keys, repeats: 1)
     expect figures(held)[0] == figures(tapped)[0]

@@ -2,7 +2,6 @@
 import shading { Vec2, vec2 }
 import test_tabs { BoundingBox, BrowserTab, TestColor, becomes_true, css, wait }
 import ./game { Game }
-import ./hud
 import ./test_games { left_alone, play }
 import ./test_layouts { box_of, is_inside }
 import ./test_pages {
@@ -138,7 +137,7 @@ fn leave_help(tab: BrowserTab, way: WayOut) {
 test "no key that's used in the help changes the game, however the help is opened and left" {
   set_time_limit(12m)
   var (tab, twin) = open_with_twin()
-  for key in hud.commands.map(command => command.keys) + ["left", "right", "up", "down"] {
+  for key in commands.all.map(command => command.keys) + ["left", "right", "up", "down"] {
     for way in WayOut.all {
       if way == :escape { tab.press("?") } else { tab.click("Help") }
       tab.press(key)

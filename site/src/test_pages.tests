@@ -4,7 +4,7 @@ import shading { Vec2, vec2 }
 import test_tabs { BrowserTab, becomes_true, css, open_blank_tab, wait }
 import ./app { FirstCave }
 import ./carving { Sketch }
-import ./hud
+import ./commands
 import ./test_caves { cell, hall, sketch_of }
 
 // ## Opening the page
@@ -82,7 +82,7 @@ pub fn figures(tab: BrowserTab) -> List<Text> { tab.texts(css(".figures li")) }
 pub fn is_on(tab: BrowserTab, tool: Str) -> Bool { tab.attribute(tool, "aria-pressed") == "true" }
 
 pub fn tools_that_are_on(tab: BrowserTab) -> List<Text> {
-  hud.commands
+  commands.all
     .map(command => command.label)
     .filter(label => tab.count(css("nav [aria-label='{label}'][aria-pressed='true']")) == 1)
 }
