@@ -4,7 +4,7 @@ import shading { Vec2 }
 import ./game { Game }
 
 // A search is too slow for every frame, so its answer is kept for this many of the world's steps.
-const steps_between_plans = 30
+const steps_to_keep_bends = 30
 
 // The bends that were found in this `visit` to a cave, at this `step`.
 data Plan { visit: Int, step: Int, bends: List<Vec2> }
@@ -43,5 +43,5 @@ pub fn Hint.line(edit self, game: Game, is_on: Bool) -> List<Vec2> {
 }
 
 fn Plan.is_fresh(self, game: Game) -> Bool {
-  @visit == game.visit and 0 <= game.world.steps - @step < steps_between_plans
+  @visit == game.visit and 0 <= game.world.steps - @step < steps_to_keep_bends
 }

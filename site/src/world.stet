@@ -20,8 +20,8 @@ part two_worlds
 pub const steps_per_second = 120
 pub const step_seconds: F32 = 1.0 / steps_per_second
 
-// The pilot thinks again after this many steps.
-const steps_between_plans = 40
+// The pilot chooses a new goal after this many steps.
+const steps_between_goals = 40
 
 // The bird can't click again for this many steps.
 const steps_to_draw_breath = 40
@@ -239,7 +239,7 @@ fn World.fly(edit self) {
 
   // It waits for its first echoes before it sets off.
   is_searching = not @is_guided and @clicks > 1 and @homecoming is none
-  if is_searching and @steps % steps_between_plans == 0 {
+  if is_searching and @steps % steps_between_goals == 0 {
     @goal = @pilot.steer(@chart, @bird.place, @moths.quarry(@bird.place) else @nest())
   }
 

@@ -1,5 +1,5 @@
 // The nest, with two chicks in it. A swiftlet knows where home is, if not the way there, so the
-// nest always shows. When it's out of the window, a spark at the edge points to it.
+// nest always shows. When it's out of the window, a red arrow at the edge points to it.
 import gpu
 import graphics as g
 import shading { Quad, Rgb, Rgba, Vec2, direction, exp, noise, rgb, saturate, smoothstep, vec2 }
@@ -25,10 +25,10 @@ pub fn draw(edit pass: g.RenderPass, world: World, stage: Stage, uncovered: F32)
     (pixel, nest) => color_at(pixel.position_2d() - nest.place, nest.excitement, stage),
   )
   pass.draw_quads(
-    gpu.Buffer.of(pointers(world.nest(), stage, uncovered)),
+    gpu.Buffer.of(arrows(world.nest(), stage, uncovered)),
     :add,
     quad => quad,
-    (pixel, _) => pointer_color((pixel.uv - 0.5) * 2, stage.time),
+    (pixel, _) => arrow_color((pixel.uv - 0.5) * 2, stage.time),
   )
 }
 
@@ -56,9 +56,9 @@ fn with_chick(behind: Rgb, offset: Vec2, angle: F32, excitement: F32, stage: Sta
     .mix(rgb(0.02, 0.01, 0.01), stage.cover((at - vec2(0.55, 0.7)).length() - 0.26))
 }
 
-// There's one if the nest is out of the window or may be hidden, and otherwise none. The margin
-// keeps it clear of the page's own text.
-fn pointers(nest: Vec2, stage: Stage, uncovered: F32) -> List<Quad> {
+// There's one arrow if the nest is out of the window or may be hidden, and otherwise none. The
+// margin keeps it clear of the page's own text.
+fn arrows(nest: Vec2, stage: Stage, uncovered: F32) -> List<Quad> {
   half = stage.view.size / 2
   middle = stage.view.top_left + half
   away = (nest - middle).map(F32.abs)
@@ -71,7 +71,7 @@ fn pointers(nest: Vec2, stage: Stage, uncovered: F32) -> List<Quad> {
 }
 
 // An arrowhead that points along x, where `at` runs from -1.0 to 1.0 each way.
-fn pointer_color(at: Vec2, time: F32) -> Rgba {
+fn arrow_color(at: Vec2, time: F32) -> Rgba {
   chevron =
     smoothstep(0.07, 0.03, (at.x - 0.15 + at.y.abs()).abs()) * smoothstep(0.3, 0.25, at.y.abs())
   halo = smoothstep(1, 0, at.length()).powi(3) * 0.12
