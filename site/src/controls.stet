@@ -10,7 +10,7 @@ import ./pointers { Pointers }
 pub type Panel = help | logbook
 
 // Several can come between two frames, and then their order matters.
-type Request = next_cave | go_to(CaveNumber) | start_hunt | give_up_hunt
+type Request = next_cave | go_to(CaveNumber) | start_hunt | note_aid
 
 pub var settings = Settings {}
 pub var panel: Panel? = none
@@ -29,25 +29,26 @@ var requests: List<Request> = []
 pub fn run(action: Action) {
   match action {
     :click => @wants_click = true
-    :fly_itself => {
-      @settings.flies_itself = not @settings.flies_itself
-      if @settings.flies_itself { @requests.push(:give_up_hunt) }
-    }
+    :fly_itself => switch_aid(edit @settings.flies_itself)
     :whole_cave => @settings.shows_whole_cave = not @settings.shows_whole_cave
-    :show_rock => {
-      @settings.shows_rock = not @settings.shows_rock
-      if @settings.shows_rock { @requests.push(:give_up_hunt) }
-    }
+    :show_rock => switch_aid(edit @settings.shows_rock)
     :show_way => @shows_way = not @shows_way
     :slow_motion => @settings.is_slow = not @settings.is_slow
     :next_cave => @requests.push(:next_cave)
     :hunt => {
-      turn_off_aids()
+      // This can't wait for the frame, since the next key may switch an aid.
+      @settings = @settings.unaided()
       @requests.push(:start_hunt)
     }
     :logbook => show(:logbook)
     :help => show(:help)
   }
+}
+
+// It may be off again by the next frame, so the game is told in its turn.
+fn switch_aid(edit is_on: Bool) {
+  is_on = not is_on
+  if is_on { @requests.push(:note_aid) }
 }
 
 // A finger that's on the cave goes on steering, so "Let it fly" then waits for it to be lifted.
@@ -66,10 +67,6 @@ pub fn go_to(number: CaveNumber) {
 }
 
 pub fn close_panel() { show(none) }
-
-fn turn_off_aids() {
-  (@settings.flies_itself, @settings.shows_rock) = (false, false)
-}
 
 // Whatever is being held down stops guiding the bird, until it's pressed again.
 fn show(next: Panel?) {
@@ -130,12 +127,12 @@ pub fn pass_on(edit game: Game) {
       :next_cave => game.next_cave()
       :go_to(number) => game.go_to(number)
       :start_hunt => game.start_hunt()
-      :give_up_hunt => game.give_up_hunt()
+      :note_aid => game.note_aid()
     }
   }
 
-  // They can still be on from the cave before, if its hunt was finished.
-  if game.world.is_hunting() { turn_off_aids() }
+  // An aid can still be on from the cave before, if its hunt was finished.
+  if game.world.is_hunting() { @settings = @settings.unaided() }
   if replace(edit @wants_click, false) { game.click() }
 
   // In free play a press clicks too, unless that would spoil the echoes that are on their way.

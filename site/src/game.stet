@@ -19,6 +19,13 @@ pub data Settings {
   is_slow: Bool = false,
 }
 
+// The aids are the two settings that a hunt doesn't allow.
+pub fn Settings.has_aid(self) -> Bool { @flies_itself or @shows_rock }
+
+pub fn Settings.unaided(self) -> Settings {
+  Settings { ..self, flies_itself: false, shows_rock: false }
+}
+
 // `visit` counts the caves that have been begun, even if they're the same one. `lamp` goes to 1.0
 // while the rock is shown. `unspent` is the time that the world has yet to be stepped through.
 pub type Game {
@@ -97,7 +104,8 @@ fn Game.begin(edit self, number: CaveNumber, take layout: Layout, is_hunt: Bool)
   }
 }
 
-pub fn Game.give_up_hunt(edit self) { @world.give_up_hunt() }
+// An aid ends a hunt for good, however briefly it's on. Nothing else gives one up.
+pub fn Game.note_aid(edit self) { @world.give_up_hunt() }
 
 pub fn Game.has_given_up(self) -> Bool { @began_as_hunt and @world.hunt is none }
 
@@ -120,7 +128,7 @@ pub fn Game.advance(edit self, frame_seconds: F32, settings: Settings) -> ignora
 
   was_hunting = @world.is_hunting()
   seconds = min(frame_seconds, longest_frame)
-  if settings.shows_rock { @give_up_hunt() }
+  if settings.has_aid() { @note_aid() }
   if settings.flies_itself { @world.let_go() } else { @world.send_to(@world.goal) }
   @unspent += if settings.is_slow { seconds / 4 } else { seconds }
   while @unspent >= step_seconds {

@@ -156,11 +156,8 @@ pub fn World.bends_to_nest(self) -> List<Vec2> {
 
 pub fn World.send_to(edit self, goal: Vec2) { (@goal, @is_guided) = (goal, true) }
 
-// Leaves the bird to find its own way.
-pub fn World.let_go(edit self) {
-  @give_up_hunt()
-  @is_guided = false
-}
+// Leaves the bird to find its own way, unless it's hunting.
+pub fn World.let_go(edit self) { @is_guided = @is_hunting() }
 
 // The cave goes on as free play. A hunt that has reached the nest stays as it is.
 pub fn World.give_up_hunt(edit self) {

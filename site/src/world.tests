@@ -224,7 +224,10 @@ fn play_roughly(inputs: [Input], is_hunt: Bool) {
   for input in inputs {
     match input {
       :point(x, y) => world.send_to(world.bird.place + shading.vec2(F32(x), F32(y)))
-      :release => world.let_go()
+      :release => {
+        world.give_up_hunt()
+        world.let_go()
+      }
       :click => world.ask_for_click()
     }
 
