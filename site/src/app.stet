@@ -65,11 +65,7 @@ task play {
     game.keep_bird_in(overlay.clearing())
     if controls.panel is none {
       visit = game.visit
-      controls.pass_on(edit game)
-      if game.advance(seconds, controls.settings_in_force()) is some(entry) {
-        saved.write_down(entry)
-      }
-
+      if controls.play_frame(edit game, seconds) is some(entry) { saved.write_down(entry) }
       if game.visit != visit { saved.note_cave(game.number) }
     }
 
@@ -92,7 +88,7 @@ view Page() {
     action = @listener.press(event, commands.all) else return
 
     // A key that's held down repeats, which only suits clicking.
-    if not event.repeat or action == :click { controls.run(action) }
+    if not event.repeat or action == :click { controls.run(action, is_key: true) }
   }
 
   <main class="dark" on.keydown={key_down(event)} on.keyup={controls.key_up(event)}>

@@ -3,6 +3,7 @@
 import shading { Vec2, vec2 }
 import ./commands { Action }
 import ./game { Game, Settings }
+import ./logbook { Entry }
 import ./numbering { CaveNumber }
 import ./pointers { Pointers }
 
@@ -20,16 +21,22 @@ pub var shows_way = false
 
 var pressed = Pointers()
 var is_new_press = false
-var steers_until_lifted = false
 var held_keys = Set<Text>()
 var has_new_key_since_panel = true
 var wants_click = false
 var requests: List<Request> = []
 
-pub fn run(action: Action) {
+// ## Commands
+
+pub fn run(action: Action, is_key: Bool = false) {
   match action {
     :click => @wants_click = true
-    :fly_itself => switch_aid(edit @settings.flies_itself)
+    :fly_itself => {
+      switch_aid(edit @settings.flies_itself)
+
+      // A finger on the cave goes on steering while another taps a button.
+      if not is_key { @pressed.keep_bird() }
+    }
     :whole_cave => @settings.shows_whole_cave = not @settings.shows_whole_cave
     :show_rock => switch_aid(edit @settings.shows_rock)
     :show_way => @shows_way = not @shows_way
@@ -51,16 +58,6 @@ fn switch_aid(edit is_on: Bool) {
   if is_on { @requests.push(:note_aid) }
 }
 
-// A finger that's on the cave goes on steering, so "Let it fly" then waits for it to be lifted.
-pub fn use_tool(action: Action) {
-  run(action)
-  if action == :fly_itself { @steers_until_lifted = true }
-}
-
-pub fn settings_in_force() -> Settings {
-  Settings { ..@settings, flies_itself: @settings.flies_itself and not @steers_until_lifted }
-}
-
 pub fn go_to(number: CaveNumber) {
   @requests.push(:go_to(number))
   close_panel()
@@ -80,6 +77,8 @@ pub fn is_for_the_game(event: KeyEvent) -> Bool {
   if not event.repeat { @has_new_key_since_panel = true }
   @has_new_key_since_panel
 }
+
+// ## Steering
 
 pub fn press(event: PointerEvent) {
   if event.button != 0 { return }
@@ -121,7 +120,18 @@ task release_keys {
   }
 }
 
-pub fn pass_on(edit game: Game) {
+// ## Each frame
+
+// Passes it all on, and moves the game on. This returns what `Game.advance` does.
+pub fn play_frame(edit game: Game, seconds: F32) -> Entry? {
+  pass_on_requests(edit game)
+  pass_on_clicks(edit game)
+  pass_on_steering(edit game)
+  flies_itself = @settings.flies_itself and not @pressed.keeps_bird
+  game.advance(seconds, Settings { ..@settings, flies_itself })
+}
+
+fn pass_on_requests(edit game: Game) {
   for request in replace(edit @requests, []) {
     match request {
       :next_cave => game.next_cave()
@@ -133,12 +143,18 @@ pub fn pass_on(edit game: Game) {
 
   // An aid can still be on from the cave before, if its hunt was finished.
   if game.world.is_hunting() { @settings = @settings.unaided() }
+}
+
+fn pass_on_clicks(edit game: Game) {
   if replace(edit @wants_click, false) { game.click() }
 
   // In free play a press clicks too, unless that would spoil the echoes that are on their way.
   may_click = game.world.hunt is none and not game.world.ear.is_listening()
   if replace(edit @is_new_press, false) and may_click { game.click() }
-  if @pressed.take_aim() is some(at) { game.point(at) } else { @steers_until_lifted = false }
+}
+
+fn pass_on_steering(edit game: Game) {
+  if @pressed.take_aim() is some(at) { game.point(at) }
 
   var push = Vec2.zero()
   for key in @held_keys { push += direction_of(key) else Vec2.zero() }

@@ -55,7 +55,7 @@ view Tool(action: Action, children: view(), is_on: Bool? = none) {
     aria-pressed={is_on}
     data-tip={command.label}
     data-tip-keys={command.keys.upper_ascii()}
-    on.press={controls.use_tool(action)}
+    on.press={controls.run(action)}
   >
     children()
   </Button>

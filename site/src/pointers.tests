@@ -45,3 +45,19 @@ test "a drag that begins and ends between two frames is seen once, where it ende
   expect pointers.take_aim() == vec2(0.3, 0.2)
   expect pointers.take_aim() is none
 }
+
+test "only fingers that are down keep the bird, and they do until the last has been lifted" {
+  var pointers = Pointers()
+  pointers.keep_bird()
+  expect not pointers.keeps_bird
+
+  pointers.press(1, vec2(0.2, 0.2))
+  pointers.keep_bird()
+  pointers.press(2, vec2(0.3, 0.2))
+  for finger in [1, 2] {
+    pointers.lift(finger)
+    expect pointers.take_aim() is not none and pointers.keeps_bird
+  }
+
+  expect pointers.take_aim() is none and not pointers.keeps_bird
+}
