@@ -1,8 +1,9 @@
 // Plain caves whose echoes can be worked out by hand.
-import shading { Vec2 }
+import shading { Vec2, vec2 }
 import ./air { Air }
 import ./carving { Layout, Sketch }
 import ./cave { Cave }
+import ./chart { Arc }
 import ./ear { Ear, Echo }
 import ./grid { Cell, width }
 import ./search
@@ -76,4 +77,17 @@ pub fn without_sealed_chamber(layout: Layout) -> Sketch {
 pub fn layout_of(cave: Cave, nest: Cell = cell(230, 230)) -> Layout {
   depths = List<F32>.filled_by(grid.cell_count, at => if cave.is_open(at) { -1 } else { 1 })
   Layout(Sketch { depths, start: cell(130, 130), nest })
+}
+
+// A loud arc, 14 cells from a place.
+pub fn wall_east_of(place: Vec2, is_ghost: Bool) -> Arc {
+  Arc {
+    center: place,
+    direction: vec2(1, 0),
+    radius: 14,
+    half_angle: 0.6,
+    strength: 1,
+    is_ghost,
+    painted_at: 0,
+  }
 }

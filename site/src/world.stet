@@ -8,6 +8,7 @@ import ./chart { Arc, Chart }
 import ./ear { Ear }
 import ./grid { Cell }
 import ./hunt { Hunt, Score, clicks_per_moth, first_clicks }
+import ./line
 import ./moths { Moths }
 import ./pilot { Pilot }
 import ./survey
@@ -151,7 +152,7 @@ pub fn World.soreness(self) -> F32 { @hunt?.soreness(@steps) else 0 }
 // Where the way from the bird to its nest has to bend, by what the bird has heard, touched or flown
 // through. It isn't given the cave, or it would give away chambers that have returned no echo.
 pub fn World.bends_to_nest(self) -> List<Vec2> {
-  @pilot.bends(@chart, @trail, @bird.place, @nest())
+  line.bends(@pilot.beliefs, @chart, @trail, @bird.place, @nest())
 }
 
 pub fn World.send_to(edit self, goal: Vec2) { (@goal, @is_guided) = (goal, true) }
