@@ -128,3 +128,9 @@ test "the worst slanted walls that were found keep within the same limits" {
   )
   expect_painted(wall, wall.arcs(), within: 2)
 }
+
+test "in flight, a slanted wall can leave a faint arc that's ten cells off" {
+  wall = Wall { gap: 27.81, angle: 1.374 }
+  stray = wall.arcs(drift: flight(5.22)).max_by(arc => wall.miss(arc)) else never
+  expect wall.miss(stray).round() == 10 and stray.strength.to_fixed(2) == "0.15"
+}
