@@ -1,6 +1,6 @@
+import ./carving
 import ./search
 import ./test_caves { Box, cave_of, cell, hall }
-import ./carving
 import ./world
 
 // Returns whether it touched rock on the way.

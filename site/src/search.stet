@@ -1,4 +1,4 @@
-// Finds how far each cell is from one of them, in moves from a cell to one beside it.
+// Searches the grid outward from a cell. Each move goes to one of the four cells beside the last.
 import ./grid { Cell, cell_count, sides, width }
 
 // How many moves it takes to reach each cell through those that pass, or none if there's no way.
@@ -10,6 +10,7 @@ pub fn distances_from(start: Cell, passes: fn(Cell) -> Bool) -> List<Int?> {
     }
   }
 
+  // Each answer leads back to the start.
   claim counts_up_from(result, start, passes)
 
   var distances = List<Int?>.filled(cell_count, none), frontier = Deque<(Cell, Int)>()
