@@ -47,3 +47,9 @@ test "pulled back, it stays still while the bird is well inside the clearing, or
   camera.follow(vec2(60, 228), true, 0.1)
   expect camera.whole_cave(2, clearing) == before and before != centered
 }
+
+test "pulled back, it stays centered in a window that the words all but fill" {
+  clearing = Clearing.between(0.45, 0.5)
+  camera = pulled_back_from(vec2(60, F32(each(8, 247))))
+  expect camera.whole_cave(2, clearing).0 == whole_grid / 2
+}
