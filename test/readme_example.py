@@ -1,5 +1,5 @@
 #!/usr/bin/env python3
-"""Pastes README.md's example into a shell, and checks that it prints what README.md says."""
+"""Checks that README.md's example prints what README.md says, and would on a slow computer."""
 import re
 import subprocess
 import sys
@@ -7,6 +7,12 @@ import textwrap
 from pathlib import Path
 
 project = Path(__file__).resolve().parent.parent
+
+# Stet's unit of work stands for roughly a nanosecond. This allows for a computer ten times slower.
+slow_seconds_per_unit = 10e-9
+
+# It's what `stet eval` gives a line when there's no --for.
+default_seconds = 15
 
 
 def read_example():
@@ -31,5 +37,19 @@ def expect_prints(command, promised, folder=project):
         sys.exit(f"{command}\nprinted:\n\n{printed}\nin place of:\n\n{promised}")
 
 
+def expect_time_to_spare(command):
+    """Goes by counted work and not by the clock, so a fast computer can't hide a tight limit."""
+    limit = re.search(r" --for (\d+)([smh])\b", command)
+    allowed = int(limit[1]) * {"s": 1, "m": 60, "h": 3600}[limit[2]] if limit else default_seconds
+
+    unlimited = command.replace(limit[0], "") if limit else command
+    report = paste(unlimited.replace("stet eval", "stet eval --cost --for 1h"))
+    needed = int(re.search(r"(\d+) units of work", report)[1]) * slow_seconds_per_unit
+    if needed > allowed:
+        sys.exit(f"The example is given {allowed} s, and a slow computer needs {needed:.0f} s.")
+
+
 if __name__ == "__main__":
-    expect_prints(*read_example())
+    command, promised = read_example()
+    expect_time_to_spare(command)
+    expect_prints(command, promised)
